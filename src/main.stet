@@ -1,0 +1,60 @@
+// A service that turns weather forecasts into regional heating demand, and explains how that
+// changed from one model run to the next. NOTES.md has the rules that must always hold.
+
+import cores
+import settings
+import system
+import server/auth
+import server/config
+import server/http
+import server/saved_state
+import ./region_routes
+import ./state { database }
+
+const writer_role = 1
+
+fn add_routes(edit router: http.Router<Text>) {
+  region_routes.add_routes(edit router)
+  router.health("/healthz", () => true)
+}
+
+fn sign_in(
+  request: http.SignInRequest,
+  writers: config.Tokens,
+  readers: config.Tokens,
+) -> auth.SignIn<Text> {
+  if auth.verify_token(request.bearer(), writers) is some(writer) {
+    return auth.by_proof(writer, writer_role)
+  }
+
+  auth.by_token(request.bearer(), readers)
+}
+
+fn main() {
+  system.private_file_modes()
+  host = settings.host("HOST") else "127.0.0.1"
+  port = settings.port("PORT") else 8080
+  writers = config.tokens_from_env("WRITER_TOKENS")
+  readers = config.tokens_from_env("READER_TOKENS")
+  if writers.overlaps(readers) {
+    fail settings.invalid("READER_TOKENS", "shares a token with WRITER_TOKENS")
+  }
+
+  http_config = http.Config { max_body: 131_072, staff_role: writer_role }
+
+  // Check the settings first, since opening the data may upgrade it, and that can't be undone.
+  http_config.validate(host)
+  with saved_state.Store = database.open() {
+    cores.each(config.core_count(port), _ => {
+      http.serve(
+        host,
+        port,
+        http_config,
+        request => sign_in(request, writers, readers),
+        http.coded_errors,
+        add_routes,
+        store: database.upkeep(),
+      )
+    })
+  }
+}
