@@ -1,0 +1,68 @@
+// Turns one day's temperatures into a region's heating degree days.
+import ./region { max_cities, Celsius, Population }
+
+// Two more places than a temperature has, so that one cold member in the largest ensemble still
+// shows in its city's mean.
+pub type DegreeDays = Decimal(4)
+
+// What one day can come to, given the range of a temperature.
+pub type Daily = DegreeDays where 0 <= it <= 200
+
+pub const max_members = 200
+
+// One city's temperatures for a day: one for each ensemble member, or just the one observed.
+pub data Sample { population: Population, temperatures: List<Celsius> }
+  where 1 <= temperatures.size <= max_members
+
+// How far a day falls below the base, in the units of DegreeDays.
+spec fn shortfall(base: Celsius, temperature: Celsius) -> Int {
+  if temperature < base { (base.units - temperature.units) * 100 } else { 0 }
+}
+
+// Whether `mean` is the whole number nearest to total / count, with a half rounded up.
+spec fn is_nearest(mean: Int, total: Int, count: Int) -> Bool {
+  (2 * mean - 1) * count <= 2 * total < (2 * mean + 1) * count
+}
+
+fn rounded_mean(total: Int, count: Int) -> Daily {
+  require 1 <= count <= max_cities * 1_000_000_000 and 0 <= total <= count * 2_000_000
+  claim is_nearest(result.units, total, count)
+
+  DegreeDays.units((2 * total + count) / (2 * count))
+}
+
+// The mean of the members' degree days, which is more than the degree days of their mean
+// temperature whenever they lie on both sides of the base.
+pub fn of_city(base: Celsius, sample: Sample) -> Daily {
+  claim is_nearest(
+    result.units,
+    sample.temperatures.sum(temperature => shortfall(base, temperature)),
+    sample.temperatures.size,
+  )
+
+  // Warm members never cancel a cold one, and without a cold one there's no demand.
+  claim (result > 0) == sample.temperatures.any(temperature => temperature < base)
+
+  total = sample.temperatures.sum(temperature => max(base.units - temperature.units, 0) * 100)
+  rounded_mean(total, sample.temperatures.size)
+}
+
+pub fn population_of(samples: [Sample]) -> Int { samples.sum(sample => sample.population) }
+
+// The mean of the cities' degree days, weighted by population. With no cities, it's zero.
+pub fn of_region(base: Celsius, samples: [Sample]) -> Daily {
+  require samples.size <= max_cities
+  claim if samples.is_empty() {
+    result == 0
+  } else {
+    is_nearest(
+      result.units,
+      samples.sum(sample => sample.population * of_city(base, sample).units),
+      samples.sum(sample => sample.population),
+    )
+  }
+
+  if samples.is_empty() { return 0 }
+  total = samples.sum(sample => sample.population * of_city(base, sample).units)
+  rounded_mean(total, population_of(samples))
+}
