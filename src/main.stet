@@ -9,12 +9,14 @@ import server/config
 import server/http
 import server/saved_state
 import ./region_routes
+import ./run_routes
 import ./state { database }
 
 const writer_role = 1
 
 fn add_routes(edit router: http.Router<Text>) {
   region_routes.add_routes(edit router)
+  run_routes.add_routes(edit router)
   router.health("/healthz", () => true)
 }
 

@@ -1,0 +1,16 @@
+// A model run, as its feed declares it before posting any temperatures. Knowing what to expect is
+// how the service tells a run that's partly in from one that's just short.
+import json { Json }
+import time { Date }
+import ./degree_days { max_members }
+
+pub const max_days = 100
+
+pub type MemberCount = Int where 1 <= it <= max_members
+
+// Members are numbered from 0.
+pub data Run is Json { first_day: Date, last_day: Date, members: MemberCount }
+  where 0 <= time.days_between(first_day, last_day) < max_days, "must cover 1 to 100 days"
+
+// A model's name, and the time at which it issued the run.
+pub type RunKey = (Text, Moment)

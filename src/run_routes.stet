@@ -1,0 +1,68 @@
+// The routes that declare, list and remove model runs.
+import error
+import json { Json }
+import time { Date }
+import server/http { Request, Response, SignedIn, Staff }
+import server/verbs { Verbs }
+import ./region { Name }
+import ./run { Run }
+import ./state { database }
+
+pub fn add_routes(edit router: http.Router<Text>) {
+  // allow(mass-assignment): a writer declares all of a run.
+  router.write("PUT /models/:model/runs/:issued", declare)
+  router.read("GET /models/:model/runs", list)
+  router.write("DELETE /models/:model/runs/:issued", remove)
+}
+
+fn declare(
+  writer: Staff<Text>,
+  request: Request,
+  model: Name,
+  issued: Moment,
+  run: Run,
+) -> Response {
+  // A day that was over when the run was issued is left to the observations.
+  if run.first_day < time.date(issued) {
+    fail error.bad_request("a run can't begin before the day of its issue", code: "day_is_past")
+  }
+
+  database.write(request, writer, (state, _) => {
+    if state.runs.get((model, issued)) is some(declared) {
+      if declared != run {
+        fail error.conflict("the run was declared with other days or members", code: "run_differs")
+      }
+
+      return http.json_of(200, run)
+    }
+
+    state.runs.insert((model, issued), run)
+    http.json_of(201, run)
+  })
+}
+
+type PageSize = Int where 1 <= it <= 200
+data Paging is http.Query { cursor: Text = "", limit: PageSize = 50 }
+
+data ListedRun { issued: Moment, first_day: Date, last_day: Date, members: Int }
+data RunList { runs: List<ListedRun>, next: Text? }
+RunList is Json { writes_null = true }
+
+fn list(_: SignedIn<Text>, request: Request, model: Name, paging: Paging) -> RunList {
+  database.read(request, state => {
+    newest_first = state.runs.all().under(model).reversed()
+    page = newest_first.page(paging.cursor, paging.limit, ((_, issued), run) => {
+      ListedRun { issued, first_day: run.first_day, last_day: run.last_day, members: run.members }
+    })
+
+    RunList { runs: page.items, next: page.next }
+  })
+}
+
+fn remove(writer: Staff<Text>, request: Request, model: Name, issued: Moment) -> Response {
+  database.write(request, writer, (state, _) => {
+    if not state.runs.has((model, issued)) { fail error.not_found("no such run") }
+    state.runs.remove((model, issued))
+    http.empty(204)
+  })
+}
