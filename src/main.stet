@@ -8,6 +8,7 @@ import server/auth
 import server/config
 import server/http
 import server/saved_state
+import ./feed_routes
 import ./region_routes
 import ./run_routes
 import ./state { database }
@@ -17,6 +18,7 @@ const writer_role = 1
 fn add_routes(edit router: http.Router<Text>) {
   region_routes.add_routes(edit router)
   run_routes.add_routes(edit router)
+  feed_routes.add_routes(edit router)
   router.health("/healthz", () => true)
 }
 

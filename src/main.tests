@@ -1,6 +1,8 @@
 // These tests run the real server on a simulated network, disk and clock.
 import json
+import tasks
 import server/scenarios { Reply, TestClient, anonymous, as_user, kill, start }
+import ./region { Celsius }
 
 with scenarios
 
@@ -116,5 +118,77 @@ test "a model's runs are listed newest first, whichever came in first" {
     rest = analyst().get("/models/gefs/runs?cursor={page.text_at("next")}")
     expect rest.int_at("runs.size") == 1 and rest.text_at("runs.0.issued") == issued_on(1)
     expect analyst().get("/models/gef/runs").int_at("runs.size") == 0
+  })
+}
+
+fn reading(city: Str, day: Int, member: Int, celsius: Celsius) -> Text {
+  "\{\"city\":\"{city}\",\"day\":\"{date(day)}\",\"member\":{member},\"celsius\":{celsius}}"
+}
+
+fn post(issued: Int, readings: [Text]) -> Reply {
+  feed().post("{run_path(issued)}/temperatures", "\{\"temperatures\":[{readings.join(",")}]}")
+}
+
+test "a feed is told what was new, corrected or repeated" {
+  with_server(() => {
+    _ = declare(1, 2, 2)
+    expect post(1, [reading("oslo", 1, 0, 5), reading("oslo", 1, 1, 6)]).int_at("added") == 2
+    restart()
+    receipt =
+      post(1, [reading("oslo", 1, 0, 5), reading("oslo", 1, 1, 7), reading("oslo", 2, 1, 7)])
+    expect receipt.body == `{"added":1,"corrected":1,"unchanged":1}`
+  })
+}
+
+test "a piece with one bad temperature leaves nothing behind" {
+  with_server(() => {
+    good = reading("oslo", 2, 0, 5)
+    expect post(2, [good]).status() == 404
+    _ = declare(2, 3, 2)
+    for bad in [
+      reading("oslo", 1, 0, 5),
+      reading("oslo", 4, 0, 5),
+      reading("oslo", 2, 2, 5),
+      reading("oslo", 2, -1, 5),
+      reading("Oslo", 2, 0, 5),
+      good.replace("5.00", "-999"),
+    ] {
+      expect post(2, [good, bad]).status() == 400
+    }
+
+    expect post(2, [good]).int_at("added") == 1
+  })
+}
+
+test "a run's temperatures are removed with it, and no other run's are" {
+  with_server(() => {
+    piece = [reading("oslo", 2, 0, 5)]
+    for issued in [1, 2] {
+      expect declare(issued, 2, 1) == 201 and post(issued, piece).status() == 200
+    }
+
+    expect feed().delete(run_path(1)).status() == 204
+    _ = declare(1, 2, 1)
+    expect post(1, piece).int_at("added") == 1
+    expect post(2, piece).int_at("unchanged") == 1
+  })
+}
+
+test "feeds that post different members of one city at once lose nothing" {
+  with_server(() => {
+    _ = declare(1, 1, 3)
+    readings = List.filled_by(3, member => reading("oslo", 1, member, 5))
+    _ = simulate(only: [], () => tasks.map_index(3, member => post(1, [readings[member]])))
+    expect post(1, readings).int_at("unchanged") == 3
+  })
+}
+
+test "whatever fails, a piece is saved whole or not at all, and kept once it's accepted" {
+  with_server(() => {
+    _ = declare(1, 2, 1)
+    piece = [reading("oslo", 1, 0, 5), reading("bergen", 2, 0, 6)]
+    first_try = simulate(() => post(1, piece))
+    kept = post(1, piece).int_at("unchanged")
+    expect kept == 2 or (kept == 0 and first_try.end is not :status(200))
   })
 }

@@ -12,5 +12,7 @@ pub type MemberCount = Int where 1 <= it <= max_members
 pub data Run is Json { first_day: Date, last_day: Date, members: MemberCount }
   where 0 <= time.days_between(first_day, last_day) < max_days, "must cover 1 to 100 days"
 
+pub fn Run.covers(self, day: Date) -> Bool { @first_day <= day <= @last_day }
+
 // A model's name, and the time at which it issued the run.
 pub type RunKey = (Text, Moment)

@@ -63,6 +63,7 @@ fn remove(writer: Staff<Text>, request: Request, model: Name, issued: Moment) ->
   database.write(request, writer, (state, _) => {
     if not state.runs.has((model, issued)) { fail error.not_found("no such run") }
     state.runs.remove((model, issued))
+    _ = state.ensembles.remove_range(:under((model, issued)))
     http.empty(204)
   })
 }

@@ -1,12 +1,17 @@
-// The stored data. Each change is synced to disk before its response is sent.
+// The stored data. Each change is synced to disk before its response is sent. Only what was posted
+// is stored, so no report can be out of date.
+import time { Date }
 import server/saved_state { Tx }
 import server/store
+import ./ensemble { Ensemble }
 import ./region { Region }
 import ./run { Run, RunKey }
 
 pub type State {
   pub regions: store.Table<Text, Region> = store.Table(),  // by name
   pub runs: store.Table<RunKey, Run> = store.Table(),
+  // by run, day and city
+  pub ensembles: store.Table<(Text, Moment, Date, Text), Ensemble> = store.Table(),
 }
 
 pub State is store.Tables
@@ -14,5 +19,38 @@ pub State is store.Tables
 pub const database = saved_state.Database<State>.new()
 
 pub State is saved_state.Stored {
-  fn rules(_before: State, after: State, edit _tx: Tx) { State { regions: _, runs: _ } = after }
+  fn rules(before: State, after: State, edit tx: Tx) {
+    State { regions: _, runs, ensembles } = after
+
+    shapes_kept = runs.all_changes(before.runs, (key, old_run, new_run) => {
+      if new_run is none {
+        ensembles.count_under(key) == 0
+      } else {
+        old_run is none or old_run == new_run
+      }
+    })
+
+    tx.guard_rule("a run stays as declared, until it's removed with its temperatures", shapes_kept)
+
+    all_fit = ensembles.all_changes(
+      before.ensembles,
+      ((model, issued, day, _), _, new_ensemble) => {
+        ensemble = new_ensemble else return true
+        run = runs.get((model, issued)) else return false
+        run.covers(day) and ensemble.members.size == run.members
+      },
+    )
+
+    tx.guard_rule("a temperature is for one of its run's days and members", all_fit)
+
+    none_lost = ensembles.all_changes(
+      before.ensembles,
+      ((model, issued, _, _), old_ensemble, new_ensemble) => {
+        ensemble = new_ensemble else return not runs.has((model, issued))
+        ensemble.keeps_members_of(old_ensemble else return true)
+      },
+    )
+
+    tx.guard_rule("a temperature is kept for as long as its run", none_lost)
+  }
 }

@@ -1,0 +1,83 @@
+// The routes to which feeds post their pieces. A piece is saved whole or not at all.
+import error
+import json { Json }
+import time { Date }
+import server/http { Request, Response, Staff }
+import server/verbs { Verbs }
+import ./ensemble { Ensemble }
+import ./region { Celsius, Name }
+import ./run { RunKey }
+import ./state { database, State }
+
+// Other writers wait while a piece is saved, or a run is removed.
+const max_piece_size = 10_000
+const max_city_days_in_run = 100_000
+
+pub fn add_routes(edit router: http.Router<Text>) {
+  router.with(http.Options { max_body: 2 << 20, cpu: 1s }, group => {
+    group.write("POST /models/:model/runs/:issued/temperatures", post_temperatures)
+  })
+}
+
+// Tells a feed what its piece did.
+data Receipt is Json { added: Int = 0, corrected: Int = 0, unchanged: Int = 0 }
+
+fn Receipt.count(edit self, stored: Celsius?, posted: Celsius) {
+  match stored {
+    none => @added += 1
+    some(celsius) if celsius == posted => @unchanged += 1
+    some(_) => @corrected += 1
+  }
+}
+
+data Reading { city: Name, day: Date, member: Int, celsius: Celsius }
+type Readings = List<Reading> where it.size <= max_piece_size
+data ForecastPiece is Json { temperatures: Readings }
+
+fn post_temperatures(
+  writer: Staff<Text>,
+  request: Request,
+  model: Name,
+  issued: Moment,
+  piece: ForecastPiece,
+) -> Response {
+  database.write(request, writer, (state, _) => {
+    http.json_of(200, save_temperatures(edit state, (model, issued), piece.temperatures))
+  })
+}
+
+// A failure may leave some of the readings in `state`, for the store to roll back.
+fn save_temperatures(edit state: State, key: RunKey, readings: [Reading]) -> Receipt {
+  run = state.runs.get(key) else fail error.not_found("no such run")
+  var receipt = Receipt {}
+  for at, reading in readings {
+    if not run.covers(reading.day) {
+      fail error.bad_request(
+        "temperatures[{at}] is for a day that the run lacks",
+        code: "no_such_day",
+      )
+    }
+
+    if not 0 <= reading.member < run.members {
+      fail error.bad_request(
+        "temperatures[{at}] is for a member that the run lacks",
+        code: "no_such_member",
+      )
+    }
+
+    cell = (key.0, key.1, reading.day, reading.city)
+    var ensemble = state.ensembles.get(cell) else Ensemble.awaiting(run.members)
+    receipt.count(ensemble.temperature_of(reading.member), reading.celsius)
+    ensemble.members[reading.member] = reading.celsius
+    state.ensembles.put(cell, ensemble)
+  }
+
+  if state.ensembles.count_under(key) > max_city_days_in_run {
+    fail error.conflict(
+      "a run holds at most 100,000 pairs of a city and a day",
+      code: "run_is_full",
+    )
+  }
+
+  receipt
+}

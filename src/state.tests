@@ -1,0 +1,46 @@
+// Each test breaks a rule in `State.rules` on purpose, so that it's noticed if the rule is
+// weakened.
+import ./region { Celsius }
+
+const issued = Moment.epoch()
+
+fn day(number: Int) -> Date { Date.of(1970, 1, number) else panic("that's a date") }
+
+// Returns whether the rules allow a change to a run of one day and two members, one of which is in.
+fn allows(change: fn(edit State)) -> Bool {
+  var before = State {}
+  before.runs.insert(("gefs", issued), Run { first_day: day(1), last_day: day(1), members: 2 })
+  put_members(edit before, 1, [5, none])
+  var after = copy before, tx = saved_state.fake_tx("", issued)
+  change(edit after)
+  saved_state.run_rules(before, after, edit tx)
+  tx.broken_rule is none
+}
+
+fn put_members(edit state: State, day_number: Int, take members: List<Celsius?>) {
+  state.ensembles.put(("gefs", issued, day(day_number), "oslo"), Ensemble { members })
+}
+
+test "a run stays as declared, until it's removed with its temperatures" {
+  expect not allows(state => {
+    _ = state.runs.update(("gefs", issued), run => { run.members = 3 })
+  })
+
+  expect not allows(state => state.runs.clear())
+  expect allows(state => {
+    state.runs.clear()
+    state.ensembles.clear()
+  })
+}
+
+test "a temperature is for one of its run's days and members" {
+  expect allows(state => put_members(edit state, 1, [5, 6]))
+  expect not allows(state => put_members(edit state, 2, [5, 6]))
+  expect not allows(state => put_members(edit state, 1, [5, 6, 7]))
+}
+
+test "a temperature is kept for as long as its run" {
+  expect allows(state => put_members(edit state, 1, [4, none]))
+  expect not allows(state => put_members(edit state, 1, [none, 6]))
+  expect not allows(state => state.ensembles.clear())
+}
