@@ -14,6 +14,13 @@ pub const max_members = 200
 pub data Sample { population: Population, temperatures: List<Celsius> }
   where 1 <= temperatures.size <= max_members
 
+// A city with no temperatures has no sample, so its population carries no weight.
+pub fn sample_of(population: Population, take temperatures: List<Celsius>) -> Sample? {
+  require temperatures.size <= max_members
+
+  if temperatures.is_empty() { none } else { Sample { population, temperatures } }
+}
+
 // How far a day falls below the base, in the units of DegreeDays.
 spec fn shortfall(base: Celsius, temperature: Celsius) -> Int {
   if temperature < base { (base.units - temperature.units) * 100 } else { 0 }

@@ -13,6 +13,11 @@ pub fn Ensemble.awaiting(members: Int) -> Ensemble {
 
 pub fn Ensemble.temperature_of(self, member: Int) -> Celsius? { try @members.get(member) }
 
+// The temperatures that have arrived.
+pub fn Ensemble.temperatures(self) -> List<Celsius> {
+  @members.filter_map(temperature => temperature)
+}
+
 // Whether every member that `earlier` has is still here, though it may have been corrected.
 pub fn Ensemble.keeps_members_of(self, earlier: Ensemble) -> Bool {
   every member, temperature in earlier.members {

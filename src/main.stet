@@ -10,6 +10,7 @@ import server/http
 import server/saved_state
 import ./feed_routes
 import ./region_routes
+import ./report_routes
 import ./run_routes
 import ./state { database }
 
@@ -19,6 +20,7 @@ fn add_routes(edit router: http.Router<Text>) {
   region_routes.add_routes(edit router)
   run_routes.add_routes(edit router)
   feed_routes.add_routes(edit router)
+  report_routes.add_routes(edit router)
   router.health("/healthz", () => true)
 }
 

@@ -192,3 +192,39 @@ test "whatever fails, a piece is saved whole or not at all, and kept once it's a
     expect kept == 2 or (kept == 0 and first_try.end is not :status(200))
   })
 }
+
+// Posts all of a city's members for a day.
+fn post_members(issued: Int, city: Str, day: Int, temperatures: [Celsius]) {
+  readings = List.filled_by(temperatures.size, at => reading(city, day, at, temperatures[at]))
+  expect post(issued, readings).status() == 200
+}
+
+fn demand(query: Str = "") -> Reply { analyst().get("/regions/north/demand?model=gefs{query}") }
+
+test "a run's demand fills in as it arrives, and has a total once the region's cities are in" {
+  with_server(() => {
+    expect demand().status() == 404
+    _ = feed().put("/regions/north", north)
+    expect demand().status() == 404
+
+    _ = declare(1, 2, 2)
+    post_members(1, "oslo", 1, [8, 28])
+    post_members(1, "oslo", 2, [10])
+    post_members(1, "rome", 1, [0, 0])
+    partial = demand()
+    expect partial.json_at("total") == "null"
+    expect partial.int_at("run.received") == 3 and partial.int_at("run.expected") == 8
+    expect partial.json_at("days.0") == `{"day":"2027-01-01","population":3,"degree_days":5.0000}`
+
+    post_members(1, "oslo", 2, [10, 12])
+    post_members(1, "bergen", 1, [17, 17])
+    expect demand().json_at("run.incomplete_cities") == `["bergen"]`
+    post_members(1, "bergen", 2, [20, 20])
+    expect demand().json_at("total") == "9.2500"  // (3 * 5 + 1) / 4 + (3 * 7 + 0) / 4
+
+    _ = declare(2, 2, 2)
+    expect demand().json_at("days") == `[{"day":"2027-01-02","population":0,"degree_days":null}]`
+    expect demand("&run={issued_on(1)}").json_at("total") == "9.2500"
+    expect demand("&run={issued_on(3)}").status() == 404
+  })
+}

@@ -28,3 +28,5 @@ fn has_distinct_names(cities: [City]) -> Bool {
 }
 
 pub data Region is Json { base: Celsius, cities: Cities }
+
+pub fn Region.population(self) -> Int { @cities.sum(city => city.population) }
