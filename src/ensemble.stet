@@ -18,6 +18,18 @@ pub fn Ensemble.temperatures(self) -> List<Celsius> {
   @members.filter_map(temperature => temperature)
 }
 
+// The temperatures of the members that `other` has too.
+pub fn Ensemble.shared_with(self, other: Ensemble) -> List<Celsius> {
+  var shared = List<Celsius>()
+  for member, temperature in @members {
+    if temperature is some(celsius) and other.temperature_of(member) is not none {
+      shared.push(celsius)
+    }
+  }
+
+  shared
+}
+
 // Whether every member that `earlier` has is still here, though it may have been corrected.
 pub fn Ensemble.keeps_members_of(self, earlier: Ensemble) -> Bool {
   every member, temperature in earlier.members {
