@@ -16,6 +16,7 @@ const max_city_days_in_run = 100_000
 pub fn add_routes(edit router: http.Router<Text>) {
   router.with(http.Options { max_body: 2 << 20, cpu: 1s }, group => {
     group.write("POST /models/:model/runs/:issued/temperatures", post_temperatures)
+    group.write("POST /observations", post_observations)
   })
 }
 
@@ -80,4 +81,26 @@ fn save_temperatures(edit state: State, key: RunKey, readings: [Reading]) -> Rec
   }
 
   receipt
+}
+
+data Observation { city: Name, day: Date, celsius: Celsius }
+type Observations = List<Observation> where it.size <= max_piece_size
+data ObservedPiece is Json { observations: Observations }
+
+fn post_observations(writer: Staff<Text>, request: Request, piece: ObservedPiece) -> Response {
+  database.write(request, writer, (state, tx) => {
+    var receipt = Receipt {}
+    for at, observation in piece.observations {
+      // Today in UTC may be over already, in the far east.
+      if observation.day > time.date(tx.now) {
+        fail error.bad_request("observations[{at}] is for a day to come", code: "in_the_future")
+      }
+
+      key = (observation.day, observation.city)
+      receipt.count(state.observations.get(key), observation.celsius)
+      state.observations.put(key, observation.celsius)
+    }
+
+    http.json_of(200, receipt)
+  })
 }

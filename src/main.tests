@@ -228,3 +228,23 @@ test "a run's demand fills in as it arrives, and has a total once the region's c
     expect demand("&run={issued_on(3)}").status() == 404
   })
 }
+
+fn observation(city: Str, day: Str, celsius: Celsius) -> Text {
+  json.object().put("city", city).put("day", day).put("celsius", celsius).finish()
+}
+
+fn observe(observations: [Text]) -> Reply {
+  feed().post("/observations", "\{\"observations\":[{observations.join(",")}]}")
+}
+
+test "an observation can be corrected, but not made ahead of time" {
+  with_server(() => {
+    // A scene begins on 2027-03-01.
+    today = observation("oslo", "2027-03-01", 5)
+    expect observe([today, observation("oslo", "2027-03-02", 5)]).status() == 400
+    expect observe([today]).int_at("added") == 1
+    restart()
+    expect observe([today]).int_at("unchanged") == 1
+    expect observe([observation("oslo", "2027-03-01", 4)]).int_at("corrected") == 1
+  })
+}

@@ -4,7 +4,7 @@ import time { Date }
 import server/saved_state { Tx }
 import server/store
 import ./ensemble { Ensemble }
-import ./region { Region }
+import ./region { Celsius, Region }
 import ./run { Run, RunKey }
 
 pub type State {
@@ -12,6 +12,7 @@ pub type State {
   pub runs: store.Table<RunKey, Run> = store.Table(),
   // by run, day and city
   pub ensembles: store.Table<(Text, Moment, Date, Text), Ensemble> = store.Table(),
+  pub observations: store.Table<(Date, Text), Celsius> = store.Table(),  // by day and city
 }
 
 pub State is store.Tables
@@ -20,7 +21,7 @@ pub const database = saved_state.Database<State>.new()
 
 pub State is saved_state.Stored {
   fn rules(before: State, after: State, edit tx: Tx) {
-    State { regions: _, runs, ensembles } = after
+    State { regions: _, runs, ensembles, observations: _ } = after
 
     shapes_kept = runs.all_changes(before.runs, (key, old_run, new_run) => {
       if new_run is none {
