@@ -20,6 +20,14 @@ pub fn find(state: State, model: Str, issued: Moment?) -> Forecast {
   Forecast { model, issued: at, run }
 }
 
+// Finds the run that the model issued just before this one.
+pub fn Forecast.previous(self, state: State) -> Forecast {
+  earlier_runs = state.runs.all().under(@model).before((@model, @issued))
+  [((_, issued), run)] = earlier_runs.reversed().limit(1).to_list()
+    else fail error.not_found("the model has no earlier run")
+  Forecast { model: @model, issued, run }
+}
+
 pub fn Forecast.ensemble(self, state: State, day: Date, city: Str) -> Ensemble {
   state.ensembles.get((@model, @issued, day, city)) else Ensemble {}
 }

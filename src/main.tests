@@ -248,3 +248,79 @@ test "an observation can be corrected, but not made ahead of time" {
     expect observe([observation("oslo", "2027-03-01", 4)]).int_at("corrected") == 1
   })
 }
+
+fn change_in_north(query: Str = "") -> Reply {
+  analyst().get("/regions/north/change?model=gefs{query}")
+}
+
+test "a change is explained at each stage of a new run's arrival" {
+  with_server(() => {
+    _ = feed().put("/regions/north", north)
+    _ = declare(1, 2, 2)
+    for day in [1, 2] {
+      post_members(1, "oslo", day, [8, 28])
+      post_members(1, "bergen", day, [17, 17])
+    }
+
+    _ = declare(2, 3, 2)
+    empty = change_in_north()
+    expect empty.json_at("totals.change") == "0.0000" and empty.int_at("left_out.size") == 3
+
+    // Oslo's cold member comes first. It's compared with itself, and not with the old mean.
+    post_members(2, "oslo", 2, [7])
+    post_members(2, "oslo", 3, [10, 10])
+    partial = change_in_north()
+    expect partial.json_at("days")
+      == `[{"day":"2027-01-02","part":"revised","population":3,"before":10.0000,"after":11.0000,"change":1.0000}]`
+    expect partial.json_at("left_out.1") == `{"day":"2027-01-03","reason":"run_incomplete"}`
+
+    post_members(2, "oslo", 2, [7, 28])
+    for day in [2, 3] { post_members(2, "bergen", day, [16, 16]) }
+    complete = change_in_north()
+    expect complete.json_at("totals.parts")
+      == `{"revised":0.6250,"newly_covered":6.5000,"observed":0.0000}`
+    expect complete.json_at("left_out") == `[{"day":"2027-01-01","reason":"awaiting_observations"}]`
+    expect complete.json_at("provisional") == "true"
+
+    _ = observe([observation("oslo", date(1), 15)])
+    expect change_in_north().json_at("totals.parts.observed") == "-2.0000"
+    expect change_in_north().json_at("provisional") == "true"
+
+    _ = observe([observation("bergen", date(1), 19)])
+    settled = change_in_north()
+    expect settled.json_at("provisional") == "false"
+    expect settled.json_at("totals")
+      == `{"before":8.0000,"after":13.3750,"change":5.3750,"parts":{"revised":0.6250,"newly_covered":6.5000,"observed":-1.7500}}`
+
+    // Later weather doesn't rewrite what these two runs disagreed about.
+    _ = observe([observation("oslo", date(2), -20), observation("bergen", date(2), -20)])
+    expect change_in_north().body == settled.body
+  })
+}
+
+test "the runs to compare are the model's last two, unless they're named" {
+  with_server(() => {
+    _ = feed().put("/regions/north", north)
+    for model in ["gef", "gefs-ext"] {
+      expect feed().put(run_path(1).replace("gefs", model), run_body(date(1), date(5), 1)).status()
+        == 201
+    }
+
+    _ = declare(4, 5, 1)
+    expect change_in_north().status() == 404
+    for issued in [2, 3] { _ = declare(issued, 5, 1) }
+    for (query, from, to) in [
+      ("", 3, 4),
+      ("&to={issued_on(3)}", 2, 3),
+      ("&from={issued_on(2)}", 2, 4),
+    ] {
+      reply = change_in_north(query)
+      expect reply.text_at("from.issued") == issued_on(from)
+      expect reply.text_at("to.issued") == issued_on(to)
+    }
+
+    expect change_in_north("&from={issued_on(4)}").status() == 400
+    expect change_in_north("&from={issued_on(3)}&to={issued_on(2)}").status() == 400
+    expect change_in_north("&from={issued_on(1)}").status() == 404
+  })
+}

@@ -2,6 +2,7 @@
 import error
 import server/http { Request, SignedIn }
 import server/verbs { Verbs }
+import ./change { Change }
 import ./demand { Demand }
 import ./forecast
 import ./region { Name, Region }
@@ -9,6 +10,7 @@ import ./state { database, State }
 
 pub fn add_routes(edit router: http.Router<Text>) {
   router.read("GET /regions/:name/demand", show_demand)
+  router.read("GET /regions/:name/change", show_change)
 }
 
 fn find_region(state: State, name: Str) -> Region {
@@ -20,5 +22,25 @@ data WantedRun is http.Query { model: Name, run: Moment? }
 fn show_demand(_: SignedIn<Text>, request: Request, name: Name, wanted: WantedRun) -> Demand {
   database.read(request, state => {
     demand.report(state, find_region(state, name), forecast.find(state, wanted.model, wanted.run))
+  })
+}
+
+data WantedRuns is http.Query { model: Name, from: Moment?, to: Moment? }
+
+fn show_change(_: SignedIn<Text>, request: Request, name: Name, wanted: WantedRuns) -> Change {
+  database.read(request, state => {
+    region = find_region(state, name)
+    later = forecast.find(state, wanted.model, wanted.to)
+    earlier = if wanted.from is none {
+      later.previous(state)
+    } else {
+      forecast.find(state, wanted.model, wanted.from)
+    }
+
+    if earlier.issued >= later.issued {
+      fail error.bad_request("from must be an earlier run than to", code: "runs_out_of_order")
+    }
+
+    change.report(state, region, earlier, later)
   })
 }
