@@ -1,7 +1,10 @@
 // These tests run the real server on a simulated network, disk and clock.
 import json
+import random
 import tasks
 import server/scenarios { Reply, TestClient, anonymous, as_user, kill, start }
+import ./degree_days { DegreeDays }
+import ./plain_model { Shape, World }
 import ./region { Celsius }
 
 with scenarios
@@ -322,5 +325,104 @@ test "the runs to compare are the model's last two, unless they're named" {
     expect change_in_north("&from={issued_on(4)}").status() == 400
     expect change_in_north("&from={issued_on(3)}&to={issued_on(2)}").status() == 400
     expect change_in_north("&from={issued_on(1)}").status() == 404
+  })
+}
+
+fn amount_at(reply: Reply, path: Str) -> DegreeDays {
+  DegreeDays.read(reply.json_at(path)) else panic("an amount has four places")
+}
+
+// A city's mean and then the region's are each rounded by at most half a unit.
+fn is_within_rounding(amount: DegreeDays, exact: F64) -> Bool {
+  (F64(amount) - exact).abs() <= 0.000100001
+}
+
+fn expect_change_as_in(world: World) {
+  reply = change_in_north()
+  days = world.compared_days()
+  expect reply.int_at("days.size") == days.size
+  var before: DegreeDays = 0, after: DegreeDays = 0, parts = Map<Text, DegreeDays>()
+  for at, day in days {
+    expect reply.text_at("days.{at}.day") == date(day.day)
+    expect reply.text_at("days.{at}.part") == day.part
+    expect reply.int_at("days.{at}.population") == day.population
+    (was, now) = (amount_at(reply, "days.{at}.before"), amount_at(reply, "days.{at}.after"))
+    expect is_within_rounding(was, day.before) and is_within_rounding(now, day.after)
+    expect amount_at(reply, "days.{at}.change") == now - was
+    before += was
+    after += now
+    parts.get_or_insert(day.part, 0) += now - was
+  }
+
+  expect amount_at(reply, "totals.before") == before and amount_at(reply, "totals.after") == after
+  expect amount_at(reply, "totals.change") == after - before
+  for part in ["revised", "newly_covered", "observed"] {
+    expect amount_at(reply, "totals.parts.{part}") == (parts.get(part) else 0)
+  }
+}
+
+type Delivery =
+  | forecast(run: Int, city: Text, day: Int, member: Int)
+  | observation(city: Text, day: Int)
+
+// Everything that the feeds will send, in any order. Rome isn't in the region.
+fn shuffled_deliveries(world: World, edit rng: random.Rng) -> List<Delivery> {
+  var deliveries = List<Delivery>()
+  for city in ["oslo", "bergen", "rome"] {
+    for day in 1..=3 { deliveries.push(:observation(city, day)) }
+    for run in [world.earlier, world.later] {
+      for day in run.first_day..=run.last_day {
+        for member in 0..run.members {
+          deliveries.push(:forecast(run.first_day, city, day, member))
+        }
+      }
+    }
+  }
+
+  // Some come again, as corrections.
+  for _ in 0..5 { deliveries.push(deliveries[rng.below(deliveries.size)]) }
+  rng.shuffle(edit deliveries)
+  deliveries
+}
+
+fn shape_from(first_day: Int, edit rng: random.Rng) -> Shape {
+  Shape { first_day, last_day: first_day + rng.below(4), members: 1 + rng.below(3) }
+}
+
+test "the server agrees with a plain model, in whatever order the pieces come" (seed: u64) {
+  var rng = random.new(seed)
+  var world = World {
+    base: 18.0,
+    populations: Map.of_pairs([("oslo", 3), ("bergen", 1)]),
+    earlier: shape_from(1, edit rng),
+    later: shape_from(2 + rng.below(2), edit rng),
+  }
+
+  with_server(() => {
+    _ = feed().put("/regions/north", north)
+    for run in [world.earlier, world.later] {
+      _ = declare(run.first_day, run.last_day, run.members)
+    }
+
+    for piece in shuffled_deliveries(world, edit rng).chunks(10) {
+      var readings = Map<Int, List<Text>>(), observations = List<Text>()
+      for delivery in piece {
+        celsius = Celsius.units(rng.below(4000) - 1000)
+        match delivery {
+          :forecast(run, city, day, member) => {
+            readings.get_or_insert(run, []).push(reading(city, day, member, celsius))
+            world.cells[(run, city, day, member)] = F64(celsius)
+          }
+          :observation(city, day) => {
+            observations.push(observation(city, date(day), celsius))
+            world.observed[(city, day)] = F64(celsius)
+          }
+        }
+      }
+
+      for run, of_run in readings { expect post(run, of_run).status() == 200 }
+      expect observe(observations).status() == 200
+      expect_change_as_in(world)
+    }
   })
 }

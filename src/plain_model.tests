@@ -1,0 +1,83 @@
+// A slow, plain version of a change, written from SPEC.md and NOTES.md. It uses none of the
+// server's code, and doesn't round.
+
+pub data Shape { first_day: Int, last_day: Int, members: Int }
+
+// A run is known by its first day. A cell is a run, a city, a day and a member.
+pub data World {
+  base: F64,
+  populations: Map<Text, Int>,
+  earlier: Shape,
+  later: Shape,
+  cells: Map<(Int, Text, Int, Int), F64> = Map(),
+  observed: Map<(Text, Int), F64> = Map(),
+}
+
+pub data Day { day: Int, part: Text, population: Int, before: F64, after: F64 }
+
+fn World.cell(self, run: Shape, city: Str, day: Int, member: Int) -> F64? {
+  @cells.get((run.first_day, city, day, member))
+}
+
+fn World.is_complete(self, run: Shape) -> Bool {
+  for city, _ in @populations {
+    for day in run.first_day..=run.last_day {
+      for member in 0..run.members {
+        if @cell(run, city, day, member) is none { return false }
+      }
+    }
+  }
+
+  true
+}
+
+fn World.mean_degree_days(self, temperatures: [F64]) -> F64 {
+  if temperatures.is_empty() { return 0.0 }
+  temperatures.sum(temperature => max(@base - temperature, 0.0)) / F64(temperatures.size)
+}
+
+pub fn World.compared_days(self) -> List<Day> {
+  is_partial = not @is_complete(@earlier) or not @is_complete(@later)
+  var days = List<Day>()
+  for day in 1..=31 {
+    part = if day < @later.first_day {
+      "observed"
+    } else if day > @earlier.last_day {
+      "newly_covered"
+    } else {
+      "revised"
+    }
+
+    var population = 0, before = 0.0, after = 0.0
+    for city, people in @populations {
+      var was = List<F64>(), now = List<F64>()
+      for member in 0..max(@earlier.members, @later.members) {
+        (old_cell, new_cell) =
+          (@cell(@earlier, city, day, member), @cell(@later, city, day, member))
+        if is_partial and (old_cell is none or new_cell is none) { continue }
+        if old_cell is some(temperature) { was.push(temperature) }
+        if new_cell is some(temperature) { now.push(temperature) }
+      }
+
+      if part == "observed" and not was.is_empty() and @observed.get((city, day)) is some(actual) {
+        now.push(actual)
+      }
+
+      if now.is_empty() { continue }
+      population += people
+      before += F64(people) * @mean_degree_days(was)
+      after += F64(people) * @mean_degree_days(now)
+    }
+
+    if population == 0 { continue }
+    days.push(Day {
+      day,
+      part,
+      population,
+      before: before / F64(population),
+      after: after / F64(population),
+    })
+  }
+
+  days
+}
