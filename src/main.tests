@@ -106,6 +106,8 @@ test "a run that makes no sense is refused" {
     expect declare(2, 1, 2) == 400
     expect declare(2, 3, 0) == 400
     expect declare(2, 3, 201) == 400
+    far_off = run_body("2072-01-01", "2072-01-02", 2)
+    expect feed().put(run_path(1).replace("2027", "2072"), far_off).status() == 400
     expect feed().put(run_path(2), run_body(date(1), date(3), 2)).status() == 400
     expect feed().put(run_path(1), run_body(date(1), "2027-04-11", 2)).status() == 400
     expect feed().put(run_path(1), run_body(date(1), "2027-04-10", 200)).status() == 201

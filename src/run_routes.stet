@@ -27,7 +27,12 @@ fn declare(
     fail error.bad_request("a run can't begin before the day of its issue", code: "day_is_past")
   }
 
-  database.write(request, writer, (state, _) => {
+  database.write(request, writer, (state, tx) => {
+    // A mistyped year would otherwise stay the model's latest run. The day allows for bad clocks.
+    if issued > tx.now + 24h {
+      fail error.bad_request("the run's time of issue is still to come", code: "in_the_future")
+    }
+
     if state.runs.get((model, issued)) is some(declared) {
       if declared != run {
         fail error.conflict("the run was declared with other days or members", code: "run_differs")
