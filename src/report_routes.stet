@@ -9,8 +9,11 @@ import ./region { Name, Region }
 import ./state { database, State }
 
 pub fn add_routes(edit router: http.Router<Text>) {
-  router.read("GET /regions/:name/demand", show_demand)
-  router.read("GET /regions/:name/change", show_change)
+  // The largest reports need more than a request's usual CPU time, even while feeds are busy.
+  router.with(http.Options { slow: :finish }, group => {
+    group.read("GET /regions/:name/demand", show_demand)
+    group.read("GET /regions/:name/change", show_change)
+  })
 }
 
 fn find_region(state: State, name: Str) -> Region {

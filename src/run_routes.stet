@@ -12,7 +12,11 @@ pub fn add_routes(edit router: http.Router<Text>) {
   // allow(mass-assignment): a writer declares all of a run.
   router.write("PUT /models/:model/runs/:issued", declare)
   router.read("GET /models/:model/runs", list)
-  router.write("DELETE /models/:model/runs/:issued", remove)
+
+  // Removing the largest run takes most of the second that a change usually gets.
+  router.with(http.Options { cpu: 5s }, group => {
+    group.write("DELETE /models/:model/runs/:issued", remove)
+  })
 }
 
 fn declare(

@@ -1,0 +1,138 @@
+#!/usr/bin/env python3
+"""Feeds two runs to the built program from several feeds at once, kills it, and checks its reports.
+
+The arguments are the numbers of cities, days and members. The defaults are the largest region and
+the longest run, with few members.
+"""
+import datetime
+import itertools
+import json
+import os
+import subprocess
+import sys
+import time
+import urllib.error
+import urllib.request
+from concurrent.futures import ThreadPoolExecutor
+from decimal import Decimal
+
+CITIES, DAYS, MEMBERS = map(int, sys.argv[1:] or (500, 100, 3))
+PIECE_SIZE = 10_000
+TOKEN = "feed-token-0123456789"
+NAMES = [f"{number:064}" for number in range(CITIES)]
+
+
+def call(method, path, body=None):
+    request = urllib.request.Request(
+        os.environ["URL"] + path,
+        data=None if body is None else json.dumps(body).encode(),
+        headers={"authorization": f"Bearer {TOKEN}", "content-type": "application/json"},
+        method=method,
+    )
+    with urllib.request.urlopen(request, timeout=60) as reply:
+        return json.loads(reply.read() or "null", parse_float=Decimal)
+
+
+def timed(label, action):
+    began = time.monotonic()
+    result = action()
+    print(f"{label}: {time.monotonic() - began:.2f} s", flush=True)
+    return result
+
+
+def start():
+    tokens = {"WRITER_TOKENS": f"feed:{TOKEN}", "READER_TOKENS": "analyst:analyst-token-0123456789"}
+    return subprocess.Popen([os.environ["PROGRAM"]], env=os.environ | tokens)
+
+
+def wait_until_up(server):
+    while server.poll() is None:
+        try:
+            return urllib.request.urlopen(os.environ["URL"] + "/healthz", timeout=60).close()
+        except OSError:
+            time.sleep(0.1)
+    sys.exit("the server didn't start")
+
+
+def day(number):
+    return str(datetime.date(2026, 1, 1) + datetime.timedelta(number))
+
+
+def run_path(first_day):
+    return f"/models/gefs/runs/{day(first_day)}T00:00:00Z"
+
+
+def post_run(first_day, cells, celsius):
+    def post(begin):
+        piece = [
+            {"city": city, "day": day(first_day + lead), "member": member, "celsius": celsius}
+            for city, lead in cells[begin : begin + step]
+            for member in range(MEMBERS)
+        ]
+        return call("POST", run_path(first_day) + "/temperatures", {"temperatures": piece})["added"]
+
+    step = PIECE_SIZE // MEMBERS
+    with ThreadPoolExecutor(4) as feeds:
+        assert sum(feeds.map(post, range(0, len(cells), step))) == len(cells) * MEMBERS
+
+
+def change():
+    return call("GET", "/regions/all/change?model=gefs")
+
+
+def fill():
+    cities = [{"name": name, "population": 1_000_000_000} for name in NAMES]
+    call("PUT", "/regions/all", {"base": 18, "cities": cities})
+    for first_day in (0, 1):
+        shape = {"first_day": day(first_day), "last_day": day(first_day + DAYS - 1)}
+        call("PUT", run_path(first_day), shape | {"members": MEMBERS})
+
+    observations = [{"city": name, "day": day(0), "celsius": 12} for name in NAMES]
+    call("POST", "/observations", {"observations": observations})
+
+    cells = list(itertools.product(NAMES, range(DAYS)))
+    timed("posting a run", lambda: post_run(0, cells, 10))
+    post_run(1, cells[:-1], 9)
+    parts = timed("a partial change", change)["totals"]["parts"]
+    assert parts == {"revised": DAYS - 1, "newly_covered": 0, "observed": 0}, parts
+    post_run(1, cells[-1:], 9)
+
+
+def check():
+    parts = timed("a complete change", change)["totals"]["parts"]
+    assert parts == {"revised": DAYS - 1, "newly_covered": 9, "observed": -2}, parts
+    demand = timed("a run's demand", lambda: call("GET", "/regions/all/demand?model=gefs"))
+    assert demand["total"] == 9 * DAYS, demand["total"]
+
+
+def fill_to_the_limit_and_remove():
+    def post(places):
+        piece = [{"city": f"c{n}", "day": day(1), "member": 0, "celsius": 5} for n in places]
+        call("POST", run_path(1) + "/temperatures", {"temperatures": piece})
+
+    room = range(100_000 - CITIES * DAYS)
+    for begin in room[::PIECE_SIZE]:
+        post(room[begin : begin + PIECE_SIZE])
+    try:
+        post(["-extra"])
+        sys.exit("a full run took another city")
+    except urllib.error.HTTPError as refusal:
+        assert json.load(refusal)["error"] == "run_is_full"
+
+    timed("removing a full run", lambda: call("DELETE", run_path(1)))
+    assert len(call("GET", "/models/gefs/runs")["runs"]) == 1
+
+
+server = start()
+try:
+    wait_until_up(server)
+    fill()
+    server.kill()
+    server.wait()
+    server = start()
+    timed("restarting", lambda: wait_until_up(server))
+    check()
+    fill_to_the_limit_and_remove()
+finally:
+    server.kill()
+    server.wait()
