@@ -28,9 +28,25 @@ pub data Comparison { part: Part, population: Int, before: Daily, after: Daily }
 pub type Omission = run_incomplete | awaiting_observations | beyond_later_run
 pub type Outcome = compared(Comparison) | left_out(Omission)
 
+spec fn runs_agree(cities: [CityDay]) -> Bool {
+  every city in cities { ensemble.agree(city.earlier, city.later) }
+}
+
 // `are_complete` says whether both runs have all their days and members, for all of the region.
 pub fn compare_day(base: Celsius, part: Part?, are_complete: Bool, cities: [CityDay]) -> Outcome {
   require cities.size <= max_cities
+  claim if result is :compared(day) { part == day.part and (are_complete or day.part is :revised) }
+
+  // A day that both runs cover is compared as soon as they have one temperature in common.
+  claim if part is some(:revised) and not are_complete {
+    (result is :compared(_))
+      == any city in cities { ensemble.shared(city.later, city.earlier).size > 0 }
+  }
+
+  // What hasn't arrived never looks like a change in the weather.
+  claim if not are_complete and result is :compared(day) and runs_agree(cities) {
+    day.after == day.before
+  }
 
   match (part, are_complete) {
     (none, _) => :left_out(:beyond_later_run)
@@ -44,6 +60,9 @@ pub fn compare_day(base: Celsius, part: Part?, are_complete: Bool, cities: [City
 }
 
 fn on_shared_members(base: Celsius, cities: [CityDay]) -> Outcome {
+  claim if result is :compared(day) { day.part is :revised }
+  claim if result is :compared(day) and runs_agree(cities) { day.after == day.before }
+
   before = cities.filter_map(city => {
     degree_days.sample_of(city.population, city.earlier.shared_with(city.later))
   })
@@ -51,6 +70,16 @@ fn on_shared_members(base: Celsius, cities: [CityDay]) -> Outcome {
   after = cities.filter_map(city => {
     degree_days.sample_of(city.population, city.later.shared_with(city.earlier))
   })
+
+  prove every city in cities {
+    if ensemble.agree(city.earlier, city.later) {
+      city.earlier.shared_with(city.later) == city.later.shared_with(city.earlier)
+    }
+  } by {
+    ensemble.agreeing_share_alike(city.earlier, city.later)
+  }
+
+  prove if runs_agree(cities) { before == after }
 
   if after.is_empty() {
     :left_out(:run_incomplete)
@@ -89,4 +118,25 @@ fn compared(base: Celsius, part: Part, before: [Sample], after: [Sample]) -> Out
     before: degree_days.of_region(base, before),
     after: degree_days.of_region(base, after),
   })
+}
+
+// Whether two versions of a city's day differ only in what one of the runs lacks, or in what was
+// observed.
+spec fn share_the_same(a: CityDay, b: CityDay) -> Bool {
+  a.population == b.population
+    and ensemble.shared(a.earlier, a.later) == ensemble.shared(b.earlier, b.later)
+    and ensemble.shared(a.later, a.earlier) == ensemble.shared(b.later, b.earlier)
+}
+
+// While a run is incomplete, nothing but what both runs contain has any effect on a day.
+pub proof fn only_what_is_shared_counts(
+  base: Celsius,
+  part: Part?,
+  some_cities: [CityDay],
+  others: [CityDay],
+) {
+  require some_cities.size == others.size <= max_cities
+  require every at in 0..others.size { share_the_same(some_cities[at], others[at]) }
+
+  claim compare_day(base, part, false, some_cities) == compare_day(base, part, false, others)
 }

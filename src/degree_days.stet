@@ -73,3 +73,31 @@ pub fn of_region(base: Celsius, samples: [Sample]) -> Daily {
   total = samples.sum(sample => sample.population * of_city(base, sample).units)
   rounded_mean(total, population_of(samples))
 }
+
+// A region is never colder than its coldest city, nor milder than its mildest.
+pub proof fn region_lies_between_its_cities(
+  base: Celsius,
+  samples: [Sample],
+  low: Daily,
+  high: Daily,
+) {
+  require 1 <= samples.size <= max_cities
+  require every sample in samples { low <= of_city(base, sample) <= high }
+
+  claim low <= of_region(base, samples) <= high
+
+  sum_le(
+    samples,
+    sample => low.units * sample.population,
+    sample => sample.population * of_city(base, sample).units,
+  )
+  sum_le(
+    samples,
+    sample => sample.population * of_city(base, sample).units,
+    sample => high.units * sample.population,
+  )
+  prove samples.sum(sample => low.units * sample.population)
+    == low.units * samples.sum(sample => sample.population)
+  prove samples.sum(sample => high.units * sample.population)
+    == high.units * samples.sum(sample => sample.population)
+}

@@ -18,16 +18,58 @@ pub fn Ensemble.temperatures(self) -> List<Celsius> {
   @members.filter_map(temperature => temperature)
 }
 
+pub spec fn has_member(ensemble: Ensemble, member: Int) -> Bool {
+  0 <= member < ensemble.members.size and ensemble.members[member] is not none
+}
+
+// The temperatures in `own` of the members below `end` that `other` has too.
+spec fn shared_below(own: Ensemble, other: Ensemble, end: Int) -> [Celsius] {
+  if end <= 0 { return [] }
+  rest = shared_below(own, other, end - 1)
+  if has_member(other, end - 1) and own.members.get(end - 1) is some(some(celsius)) {
+    rest + [celsius]
+  } else {
+    rest
+  }
+}
+
+pub spec fn shared(own: Ensemble, other: Ensemble) -> [Celsius] {
+  shared_below(own, other, min(own.members.size, other.members.size))
+}
+
 // The temperatures of the members that `other` has too.
 pub fn Ensemble.shared_with(self, other: Ensemble) -> List<Celsius> {
-  var shared = List<Celsius>()
-  for member, temperature in @members {
-    if temperature is some(celsius) and other.temperature_of(member) is not none {
-      shared.push(celsius)
+  claim result == shared(self, other)
+
+  var found = List<Celsius>()
+  for member in 0..min(@members.size, other.members.size) {
+    invariant found == shared_below(self, other, member)
+
+    if @members[member] is some(celsius) and other.members[member] is not none {
+      found.push(celsius)
     }
   }
 
-  shared
+  found
+}
+
+// Whether the two have the same temperature for each member that's in both.
+pub spec fn agree(a: Ensemble, b: Ensemble) -> Bool {
+  every member in 0..a.members.size {
+    if has_member(a, member) and has_member(b, member) { a.members[member] == b.members[member] }
+  }
+}
+
+pub proof fn agreeing_share_alike(a: Ensemble, b: Ensemble) {
+  claim if agree(a, b) { shared(a, b) == shared(b, a) }
+
+  alike_below(a, b, min(a.members.size, b.members.size))
+}
+
+proof fn alike_below(a: Ensemble, b: Ensemble, end: Int) {
+  claim if agree(a, b) { shared_below(a, b, end) == shared_below(b, a, end) }
+
+  if end > 0 { alike_below(a, b, end - 1) }
 }
 
 // Whether every member that `earlier` has is still here, though it may have been corrected.
