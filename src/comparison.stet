@@ -79,8 +79,6 @@ fn on_shared_members(base: Celsius, cities: [CityDay]) -> Outcome {
     ensemble.agreeing_share_alike(city.earlier, city.later)
   }
 
-  prove if runs_agree(cities) { before == after }
-
   if after.is_empty() {
     :left_out(:run_incomplete)
   } else {

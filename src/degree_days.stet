@@ -96,6 +96,8 @@ pub proof fn region_lies_between_its_cities(
     sample => sample.population * of_city(base, sample).units,
     sample => high.units * sample.population,
   )
+
+  // Each bound comes out of its sum, which leaves the population that the mean divides by.
   prove samples.sum(sample => low.units * sample.population)
     == low.units * samples.sum(sample => sample.population)
   prove samples.sum(sample => high.units * sample.population)

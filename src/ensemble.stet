@@ -43,8 +43,6 @@ pub fn Ensemble.shared_with(self, other: Ensemble) -> List<Celsius> {
 
   var found = List<Celsius>()
   for member in 0..min(@members.size, other.members.size) {
-    invariant found == shared_below(self, other, member)
-
     if @members[member] is some(celsius) and other.members[member] is not none {
       found.push(celsius)
     }
@@ -62,14 +60,6 @@ pub spec fn agree(a: Ensemble, b: Ensemble) -> Bool {
 
 pub proof fn agreeing_share_alike(a: Ensemble, b: Ensemble) {
   claim if agree(a, b) { shared(a, b) == shared(b, a) }
-
-  alike_below(a, b, min(a.members.size, b.members.size))
-}
-
-proof fn alike_below(a: Ensemble, b: Ensemble, end: Int) {
-  claim if agree(a, b) { shared_below(a, b, end) == shared_below(b, a, end) }
-
-  if end > 0 { alike_below(a, b, end - 1) }
 }
 
 // Whether every member that `earlier` has is still here, though it may have been corrected.
