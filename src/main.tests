@@ -428,3 +428,34 @@ test "the server agrees with a plain model, in whatever order the pieces come" (
     }
   })
 }
+
+test "a reader can change nothing, and a stranger can see nothing" {
+  with_server(() => {
+    expect analyst().put(run_path(1), run_body(date(1), date(1), 1)).status() == 403
+    expect analyst().delete(run_path(1)).status() == 403
+    expect analyst().post("{run_path(1)}/temperatures", `{"temperatures":[]}`).status() == 403
+    expect analyst().post("/observations", `{"observations":[]}`).status() == 403
+    for path in [
+      "/models/gefs/runs", "/regions/north/demand?model=gefs", "/regions/north/change?model=gefs",
+    ] {
+      expect anonymous().get(path).status() == 401
+    }
+  })
+}
+
+test "an analyst who reads while a piece is posted sees all of it or none" {
+  with_server(() => {
+    _ = feed().put("/regions/north", north)
+    for issued in [1, 2] { _ = declare(issued, 2, 1) }
+    _ = post(1, [reading("oslo", 2, 0, 10), reading("bergen", 2, 0, 10)])
+    piece = [reading("oslo", 2, 0, 9), reading("bergen", 2, 0, 5)]
+    replies = simulate(only: [], () => tasks.map_index(2, task => if task == 0 {
+      post(2, piece)
+    } else {
+      change_in_north()
+    }))
+
+    seen = (replies[1].int_at("to.received"), replies[1].json_at("totals.change"))
+    expect seen == (0, "0.0000") or seen == (2, "2.0000")
+  })
+}
