@@ -22,4 +22,23 @@
    only on the cities, days and members that both runs contain.
 4. A city counts in proportion to its population.
 5. A piece that was accepted is never lost, and one that was refused leaves nothing behind. Pieces
-   may come in any order, or twice, and the answer is the same.
+   that don't contradict each other may come in any order, or twice, and the answer is the same.
+
+## Other rules
+- A run is complete for a region when each of the region's cities has every declared day and member.
+  Other cities are stored, and make no difference.
+- Two complete runs are each averaged over all their own members, even if one has more.
+- A day is replaced by observations if the earlier run covers it and the later run begins after it.
+  While the later run covers a day, its observation is ignored, so an old revision stays a revision.
+- A past day is compared on the cities that have been observed so far.
+- A newly covered day counts in full, from zero.
+- A half is rounded up. A day's figure is within 0.0001 of the exact one, and sums aren't rounded.
+- An incomplete run's demand has no total.
+- Posting another value for a temperature or an observation corrects it. The last to arrive wins,
+  even within one piece, so order matters for corrections alone.
+- Redefining a region changes its reports on old runs too. Both runs always use the same definition.
+- The latest run is the last one issued, and not the last to arrive.
+- To change a run's days or members, delete it and post it again.
+- A run can't begin before the UTC date of its issue, or be issued more than a day from now. An
+  observation can't be for a date after today's in UTC.
+- A run holds at most 100,000 pairs of a city and a day.
