@@ -70,8 +70,9 @@ test "reading takes a token, and writing takes a writer's" {
 
 // The tests' runs are all from one model, and their days are in January 2027.
 fn date(day: Int) -> Text { "2027-01-{day.zero_pad(2)}" }
-fn issued_on(day: Int) -> Text { "{date(day)}T00:00:00.000Z" }
-fn run_path(issued: Int) -> Text { "/models/gefs/runs/{issued_on(issued)}" }
+fn issued_on(day: Int, hour: Int = 0) -> Text { "{date(day)}T{hour.zero_pad(2)}:00:00.000Z" }
+fn path_of(issued: Str) -> Text { "/models/gefs/runs/{issued}" }
+fn run_path(issued: Int) -> Text { path_of(issued_on(issued)) }
 
 fn run_body(first_day: Str, last_day: Str, members: Int) -> Text {
   json.object()
@@ -81,9 +82,14 @@ fn run_body(first_day: Str, last_day: Str, members: Int) -> Text {
     .finish()
 }
 
-// Declares a run that begins on the day of its issue.
+fn declare_run(run: Shape) -> Int {
+  body = run_body(date(run.first_day), date(run.last_day), run.members)
+  feed().put(path_of(run.issued), body).status()
+}
+
+// Declares a run that's issued at midnight, and begins on that day.
 fn declare(issued: Int, last_day: Int, members: Int) -> Int {
-  feed().put(run_path(issued), run_body(date(issued), date(last_day), members)).status()
+  declare_run(Shape { issued: issued_on(issued), first_day: issued, last_day, members })
 }
 
 test "a run can be declared again, but only as it was" {
@@ -130,9 +136,11 @@ fn reading(city: Str, day: Int, member: Int, celsius: Celsius) -> Text {
   "\{\"city\":\"{city}\",\"day\":\"{date(day)}\",\"member\":{member},\"celsius\":{celsius}}"
 }
 
-fn post(issued: Int, readings: [Text]) -> Reply {
-  feed().post("{run_path(issued)}/temperatures", "\{\"temperatures\":[{readings.join(",")}]}")
+fn post_to(issued: Str, readings: [Text]) -> Reply {
+  feed().post("{path_of(issued)}/temperatures", "\{\"temperatures\":[{readings.join(",")}]}")
 }
+
+fn post(issued: Int, readings: [Text]) -> Reply { post_to(issued_on(issued), readings) }
 
 test "a feed is told what was new, corrected or repeated" {
   with_server(() => {
@@ -330,6 +338,37 @@ test "the runs to compare are the model's last two, unless they're named" {
   })
 }
 
+test "runs that are issued on the same day are kept apart" {
+  with_server(() => {
+    _ = feed().put("/regions/north", north)
+
+    // The run of 06:00 arrives first, and the one of 12:00 reaches a day further.
+    for (hour, last_day, celsius) in [(6, 1, 8), (0, 1, 10), (12, 2, 7)] {
+      issued = issued_on(1, hour)
+      expect declare_run(Shape { issued, first_day: 1, last_day, members: 1 }) == 201
+      for day in 1..=last_day {
+        piece = ["oslo", "bergen"].map(city => reading(city, day, 0, Celsius.units(celsius * 100)))
+        expect post_to(issued, piece).int_at("added") == 2
+      }
+    }
+
+    // Every run still covers this day, so its observation plays no part.
+    _ = observe([observation("oslo", date(1), -20)])
+    morning = change_in_north("&to={issued_on(1, 6)}")
+    expect morning.text_at("from.issued") == issued_on(1, 0)
+    expect morning.json_at("totals")
+      == `{"before":8.0000,"after":10.0000,"change":2.0000,"parts":{"revised":2.0000,"newly_covered":0.0000,"observed":0.0000}}`
+    expect morning.json_at("left_out") == "[]" and morning.json_at("provisional") == "false"
+    expect change_in_north().json_at("totals.parts")
+      == `{"revised":1.0000,"newly_covered":11.0000,"observed":0.0000}`
+    expect change_in_north("&from={issued_on(1, 6)}&to={issued_on(1, 0)}").status() == 400
+
+    expect feed().delete(path_of(issued_on(1, 6))).status() == 204
+    expect change_in_north().json_at("totals.parts")
+      == `{"revised":3.0000,"newly_covered":11.0000,"observed":0.0000}`
+  })
+}
+
 fn amount_at(reply: Reply, path: Str) -> DegreeDays {
   DegreeDays.read(reply.json_at(path)) else panic("an amount has four places")
 }
@@ -364,7 +403,7 @@ fn expect_change_as_in(world: World) {
 }
 
 type Delivery =
-  | forecast(run: Int, city: Text, day: Int, member: Int)
+  | forecast(run: Text, city: Text, day: Int, member: Int)
   | observation(city: Text, day: Int)
 
 // Everything that the feeds will send, in any order. Rome isn't in the region.
@@ -374,9 +413,7 @@ fn shuffled_deliveries(world: World, edit rng: random.Rng) -> List<Delivery> {
     for day in 1..=3 { deliveries.push(:observation(city, day)) }
     for run in [world.earlier, world.later] {
       for day in run.first_day..=run.last_day {
-        for member in 0..run.members {
-          deliveries.push(:forecast(run.first_day, city, day, member))
-        }
+        for member in 0..run.members { deliveries.push(:forecast(run.issued, city, day, member)) }
       }
     }
   }
@@ -387,8 +424,15 @@ fn shuffled_deliveries(world: World, edit rng: random.Rng) -> List<Delivery> {
   deliveries
 }
 
-fn shape_from(first_day: Int, edit rng: random.Rng) -> Shape {
-  Shape { first_day, last_day: first_day + rng.below(4), members: 1 + rng.below(3) }
+// A run begins on the day of its issue or the next, so a later run may begin before an earlier one.
+fn shape_issued(day: Int, hour: Int, edit rng: random.Rng) -> Shape {
+  first_day = day + rng.below(2)
+  Shape {
+    issued: issued_on(day, hour),
+    first_day,
+    last_day: first_day + rng.below(4),
+    members: 1 + rng.below(3),
+  }
 }
 
 test "the server agrees with a plain model, in whatever order the pieces come" (seed: u64) {
@@ -396,18 +440,16 @@ test "the server agrees with a plain model, in whatever order the pieces come" (
   var world = World {
     base: 18.0,
     populations: Map.of_pairs([("oslo", 3), ("bergen", 1)]),
-    earlier: shape_from(1, edit rng),
-    later: shape_from(2 + rng.below(2), edit rng),
+    earlier: shape_issued(1, 0, edit rng),
+    later: shape_issued(1 + rng.below(3), 6 * (1 + rng.below(3)), edit rng),
   }
 
   with_server(() => {
     _ = feed().put("/regions/north", north)
-    for run in [world.earlier, world.later] {
-      _ = declare(run.first_day, run.last_day, run.members)
-    }
+    for run in [world.earlier, world.later] { expect declare_run(run) == 201 }
 
     for piece in shuffled_deliveries(world, edit rng).chunks(10) {
-      var readings = Map<Int, List<Text>>(), observations = List<Text>()
+      var readings = Map<Text, List<Text>>(), observations = List<Text>()
       for delivery in piece {
         celsius = Celsius.units(rng.below(4000) - 1000)
         match delivery {
@@ -422,7 +464,7 @@ test "the server agrees with a plain model, in whatever order the pieces come" (
         }
       }
 
-      for run, of_run in readings { expect post(run, of_run).status() == 200 }
+      for run, of_run in readings { expect post_to(run, of_run).status() == 200 }
       expect observe(observations).status() == 200
       expect_change_as_in(world)
     }

@@ -1,22 +1,24 @@
 // A slow, plain version of a change, written from SPEC.md and NOTES.md. It uses none of the
 // server's code, and doesn't round.
 
-pub data Shape { first_day: Int, last_day: Int, members: Int }
+pub data Shape { issued: Text, first_day: Int, last_day: Int, members: Int }
 
-// A run is known by its first day. A cell is a run, a city, a day and a member.
+fn Shape.has_day(self, day: Int) -> Bool { @first_day <= day <= @last_day }
+
+// A run is known by its time of issue. A cell is a run, a city, a day and a member.
 pub data World {
   base: F64,
   populations: Map<Text, Int>,
   earlier: Shape,
   later: Shape,
-  cells: Map<(Int, Text, Int, Int), F64> = Map(),
+  cells: Map<(Text, Text, Int, Int), F64> = Map(),
   observed: Map<(Text, Int), F64> = Map(),
 }
 
 pub data Day { day: Int, part: Text, population: Int, before: F64, after: F64 }
 
 fn World.cell(self, run: Shape, city: Str, day: Int, member: Int) -> F64? {
-  @cells.get((run.first_day, city, day, member))
+  @cells.get((run.issued, city, day, member))
 }
 
 fn World.is_complete(self, run: Shape) -> Bool {
@@ -42,7 +44,7 @@ pub fn World.compared_days(self) -> List<Day> {
   for day in 1..=31 {
     part = if day < @later.first_day {
       "observed"
-    } else if day > @earlier.last_day {
+    } else if not @earlier.has_day(day) {
       "newly_covered"
     } else {
       "revised"
