@@ -378,8 +378,51 @@ fn is_within_rounding(amount: DegreeDays, exact: F64) -> Bool {
   (F64(amount) - exact).abs() <= 0.000100001
 }
 
+fn expect_progress_as_in(world: World, run: Shape, reply: Reply, path: Str) {
+  progress = world.progress(run)
+  expect reply.text_at("{path}.issued") == run.issued
+  expect reply.json_at("{path}.complete") == "{world.is_complete(run)}"
+  expect reply.int_at("{path}.received") == progress.received
+  expect reply.int_at("{path}.expected") == progress.expected
+  expect reply.json_at("{path}.incomplete_cities") == json.encode(progress.incomplete_cities)
+}
+
+fn expect_demand_as_in(world: World, run: Shape) {
+  reply = demand("&run={run.issued}")
+  expect_progress_as_in(world, run, reply, "run")
+  expect reply.int_at("population") == world.population()
+  expect reply.int_at("days.size") == run.last_day - run.first_day + 1
+  var total: DegreeDays = 0
+  for day in run.first_day..=run.last_day {
+    path = "days.{day - run.first_day}"
+    expect reply.text_at("{path}.day") == date(day)
+    if world.demand(run, day) is some((population, exact)) {
+      amount = amount_at(reply, "{path}.degree_days")
+      expect reply.int_at("{path}.population") == population and is_within_rounding(amount, exact)
+      total += amount
+    } else {
+      expect reply.int_at("{path}.population") == 0
+      expect reply.json_at("{path}.degree_days") == "null"
+    }
+  }
+
+  expect reply.json_at("total") == if world.is_complete(run) { "{total}" } else { "null" }
+}
+
 fn expect_change_as_in(world: World) {
   reply = change_in_north()
+  expect_progress_as_in(world, world.earlier, reply, "from")
+  expect_progress_as_in(world, world.later, reply, "to")
+  expect reply.json_at("provisional") == "{world.is_provisional()}"
+  expect reply.int_at("population") == world.population()
+
+  left_out = world.left_out()
+  expect reply.int_at("left_out.size") == left_out.size
+  for at, (day, reason) in left_out {
+    expect reply.text_at("left_out.{at}.day") == date(day)
+    expect reply.text_at("left_out.{at}.reason") == reason
+  }
+
   days = world.compared_days()
   expect reply.int_at("days.size") == days.size
   var before: DegreeDays = 0, after: DegreeDays = 0, parts = Map<Text, DegreeDays>()
@@ -410,7 +453,7 @@ type Delivery =
 fn shuffled_deliveries(world: World, edit rng: random.Rng) -> List<Delivery> {
   var deliveries = List<Delivery>()
   for city in ["oslo", "bergen", "rome"] {
-    for day in 1..=3 { deliveries.push(:observation(city, day)) }
+    for day in 1..=4 { deliveries.push(:observation(city, day)) }
     for run in [world.earlier, world.later] {
       for day in run.first_day..=run.last_day {
         for member in 0..run.members { deliveries.push(:forecast(run.issued, city, day, member)) }
@@ -421,6 +464,14 @@ fn shuffled_deliveries(world: World, edit rng: random.Rng) -> List<Delivery> {
   // Some come again, as corrections.
   for _ in 0..5 { deliveries.push(deliveries[rng.below(deliveries.size)]) }
   rng.shuffle(edit deliveries)
+
+  // A feed may lag behind the others, so that a whole run waits for the next, or for observations.
+  lags = List.filled_by(3, _ => rng.below(2))
+  deliveries.sort_by(delivery => match delivery {
+    :forecast(run, _, _, _) => if run == world.earlier.issued { lags[0] } else { lags[1] }
+    :observation(_, _) => lags[2]
+  })
+
   deliveries
 }
 
@@ -448,7 +499,7 @@ test "the server agrees with a plain model, in whatever order the pieces come" (
     _ = feed().put("/regions/north", north)
     for run in [world.earlier, world.later] { expect declare_run(run) == 201 }
 
-    for piece in shuffled_deliveries(world, edit rng).chunks(10) {
+    for piece in shuffled_deliveries(world, edit rng).chunks(7) {
       var readings = Map<Text, List<Text>>(), observations = List<Text>()
       for delivery in piece {
         celsius = Celsius.units(rng.below(4000) - 1000)
@@ -467,6 +518,7 @@ test "the server agrees with a plain model, in whatever order the pieces come" (
       for run, of_run in readings { expect post_to(run, of_run).status() == 200 }
       expect observe(observations).status() == 200
       expect_change_as_in(world)
+      for run in [world.earlier, world.later] { expect_demand_as_in(world, run) }
     }
   })
 }

@@ -1,4 +1,4 @@
-// A slow, plain version of a change, written from SPEC.md and NOTES.md. It uses none of the
+// A slow, plain version of the reports, written from SPEC.md and NOTES.md. It uses none of the
 // server's code, and doesn't round.
 
 pub data Shape { issued: Text, first_day: Int, last_day: Int, members: Int }
@@ -21,17 +21,29 @@ fn World.cell(self, run: Shape, city: Str, day: Int, member: Int) -> F64? {
   @cells.get((run.issued, city, day, member))
 }
 
-fn World.is_complete(self, run: Shape) -> Bool {
+pub data Progress { received: Int = 0, expected: Int = 0, incomplete_cities: List<Text> = [] }
+
+pub fn World.progress(self, run: Shape) -> Progress {
+  var progress = Progress {}
   for city, _ in @populations {
     for day in run.first_day..=run.last_day {
       for member in 0..run.members {
-        if @cell(run, city, day, member) is none { return false }
+        progress.expected += 1
+        if @cell(run, city, day, member) is none {
+          progress.incomplete_cities.push_unique(city)
+        } else {
+          progress.received += 1
+        }
       }
     }
   }
 
-  true
+  progress
 }
+
+pub fn World.is_complete(self, run: Shape) -> Bool { @progress(run).incomplete_cities.is_empty() }
+
+pub fn World.population(self) -> Int { @populations.values().sum() }
 
 fn World.mean_degree_days(self, temperatures: [F64]) -> F64 {
   if temperatures.is_empty() { return 0.0 }
@@ -82,4 +94,48 @@ pub fn World.compared_days(self) -> List<Day> {
   }
 
   days
+}
+
+// The days of either run that aren't compared, each with the reason.
+pub fn World.left_out(self) -> List<(Int, Text)> {
+  compared = @compared_days().map(it => it.day)
+  var days = List<(Int, Text)>()
+  for day in 1..=31 {
+    if compared.has(day) or not (@earlier.has_day(day) or @later.has_day(day)) { continue }
+    reason = if day > @later.last_day {
+      "beyond_later_run"
+    } else if @is_complete(@earlier) and @is_complete(@later) {
+      "awaiting_observations"
+    } else {
+      "run_incomplete"
+    }
+
+    days.push((day, reason))
+  }
+
+  days
+}
+
+// Whether a temperature or an observation that the change needs is still to come.
+pub fn World.is_provisional(self) -> Bool {
+  for day in @earlier.first_day..=@earlier.last_day {
+    for city, _ in @populations {
+      if day < @later.first_day and not @observed.has((city, day)) { return true }
+    }
+  }
+
+  not @is_complete(@earlier) or not @is_complete(@later)
+}
+
+// Returns the population that has a temperature for the day, and its degree days.
+pub fn World.demand(self, run: Shape, day: Int) -> (Int, F64)? {
+  var population = 0, total = 0.0
+  for city, people in @populations {
+    temperatures = List.filled_by(run.members, it => @cell(run, city, day, it)).filter_map(it => it)
+    if temperatures.is_empty() { continue }
+    population += people
+    total += F64(people) * @mean_degree_days(temperatures)
+  }
+
+  if population == 0 { none } else { (population, total / F64(population)) }
 }
