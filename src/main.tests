@@ -4,7 +4,7 @@ import random
 import tasks
 import server/scenarios { Reply, TestClient, anonymous, as_user, kill, start }
 import ./degree_days { DegreeDays }
-import ./plain_model { Shape, World }
+import ./plain_model { Area, Shape, World }
 import ./region { Celsius }
 
 with scenarios
@@ -212,7 +212,11 @@ fn post_members(issued: Int, city: Str, day: Int, temperatures: [Celsius]) {
   expect post(issued, readings).status() == 200
 }
 
-fn demand(query: Str = "") -> Reply { analyst().get("/regions/north/demand?model=gefs{query}") }
+fn report_on(region: Str, report: Str, query: Str = "") -> Reply {
+  analyst().get("/regions/{region}/{report}?model=gefs{query}")
+}
+
+fn demand(query: Str = "") -> Reply { report_on("north", "demand", query) }
 
 test "a run's demand fills in as it arrives, and has a total once the region's cities are in" {
   with_server(() => {
@@ -262,9 +266,7 @@ test "an observation can be corrected, but not made ahead of time" {
   })
 }
 
-fn change_in_north(query: Str = "") -> Reply {
-  analyst().get("/regions/north/change?model=gefs{query}")
-}
+fn change_in_north(query: Str = "") -> Reply { report_on("north", "change", query) }
 
 test "a change is explained at each stage of a new run's arrival" {
   with_server(() => {
@@ -369,6 +371,69 @@ test "runs that are issued on the same day are kept apart" {
   })
 }
 
+fn define(region: Str, base: Celsius, cities: [(Text, Int)]) {
+  listed = cities.map(((name, people)) => "\{\"name\":\"{name}\",\"population\":{people}}")
+  body = "\{\"base\":{base},\"cities\":[{listed.join(",")}]}"
+  expect feed().put("/regions/{region}", body).status() is 200 | 201
+}
+
+// Two runs of one member revise January 2. The later one has nothing for Turku.
+fn post_a_revision() {
+  for issued in [1, 2] {
+    _ = declare_run(Shape { issued: issued_on(issued), first_day: 2, last_day: 2, members: 1 })
+  }
+
+  _ = post(1, [reading("oslo", 2, 0, 10), reading("bergen", 2, 0, 16), reading("turku", 2, 0, 0)])
+  _ = post(2, [reading("oslo", 2, 0, 6), reading("bergen", 2, 0, 14)])
+}
+
+fn before_and_after(region: Str) -> Text {
+  reply = report_on(region, "change")
+  "{reply.json_at("totals.before")} {reply.json_at("totals.after")}"
+}
+
+test "redefining a region changes its reports on old runs, and nothing that was posted" {
+  with_server(() => {
+    _ = feed().put("/regions/north", north)
+    post_a_revision()
+    original = change_in_north().body
+    expect before_and_after("north") == "6.5000 10.0000"
+
+    // Bergen was above this base in the earlier run.
+    define("north", 15.5, [("oslo", 3), ("bergen", 1)])
+    expect before_and_after("north") == "4.1250 7.5000" and demand().json_at("total") == "7.5000"
+
+    define("north", 18, [("oslo", 1), ("bergen", 3)])
+    expect before_and_after("north") == "3.5000 6.0000" and demand().json_at("total") == "6.0000"
+
+    // A run that was complete isn't any more, and the new city doesn't look like a change.
+    define("north", 18, [("oslo", 3), ("bergen", 1), ("turku", 100)])
+    expect before_and_after("north") == "6.5000 10.0000" and demand().json_at("total") == "null"
+    expect change_in_north().json_at("to.incomplete_cities") == `["turku"]`
+    expect change_in_north().json_at("provisional") == "true"
+
+    _ = feed().put("/regions/north", north)
+    expect change_in_north().body == original
+  })
+}
+
+test "regions that share a city each give it their own base and population" {
+  with_server(() => {
+    _ = feed().put("/regions/north", north)
+    define("east", 12, [("turku", 3), ("oslo", 1)])
+    post_a_revision()
+    expect before_and_after("north") == "6.5000 10.0000"
+    expect before_and_after("east") == "2.0000 6.0000"
+    expect change_in_north().json_at("to.complete") == "true"
+    expect report_on("east", "change").json_at("to.complete") == "false"
+
+    _ = post(2, [reading("turku", 2, 0, 4), reading("oslo", 2, 0, 2)])
+    expect before_and_after("north") == "6.5000 13.0000"
+    expect before_and_after("east") == "9.5000 8.5000"
+    expect report_on("east", "demand").json_at("total") == "8.5000"
+  })
+}
+
 fn amount_at(reply: Reply, path: Str) -> DegreeDays {
   DegreeDays.read(reply.json_at(path)) else panic("an amount has four places")
 }
@@ -387,8 +452,8 @@ fn expect_progress_as_in(world: World, run: Shape, reply: Reply, path: Str) {
   expect reply.json_at("{path}.incomplete_cities") == json.encode(progress.incomplete_cities)
 }
 
-fn expect_demand_as_in(world: World, run: Shape) {
-  reply = demand("&run={run.issued}")
+fn expect_demand_as_in(world: World, region: Str, run: Shape) {
+  reply = report_on(region, "demand", "&run={run.issued}")
   expect_progress_as_in(world, run, reply, "run")
   expect reply.int_at("population") == world.population()
   expect reply.int_at("days.size") == run.last_day - run.first_day + 1
@@ -409,8 +474,8 @@ fn expect_demand_as_in(world: World, run: Shape) {
   expect reply.json_at("total") == if world.is_complete(run) { "{total}" } else { "null" }
 }
 
-fn expect_change_as_in(world: World) {
-  reply = change_in_north()
+fn expect_change_as_in(world: World, region: Str) {
+  reply = report_on(region, "change")
   expect_progress_as_in(world, world.earlier, reply, "from")
   expect_progress_as_in(world, world.later, reply, "to")
   expect reply.json_at("provisional") == "{world.is_provisional()}"
@@ -445,14 +510,16 @@ fn expect_change_as_in(world: World) {
   }
 }
 
+const model_cities: List<Text> = ["oslo", "bergen", "rome"]
+
 type Delivery =
   | forecast(run: Text, city: Text, day: Int, member: Int)
   | observation(city: Text, day: Int)
 
-// Everything that the feeds will send, in any order. Rome isn't in the region.
+// Everything that the feeds will send, in any order. A region may not have all of the cities.
 fn shuffled_deliveries(world: World, edit rng: random.Rng) -> List<Delivery> {
   var deliveries = List<Delivery>()
-  for city in ["oslo", "bergen", "rome"] {
+  for city in model_cities {
     for day in 1..=4 { deliveries.push(:observation(city, day)) }
     for run in [world.earlier, world.later] {
       for day in run.first_day..=run.last_day {
@@ -486,23 +553,39 @@ fn shape_issued(day: Int, hour: Int, edit rng: random.Rng) -> Shape {
   }
 }
 
+fn any_celsius(edit rng: random.Rng) -> Celsius { Celsius.units(rng.below(4000) - 1000) }
+
+// Gives the region any base, and some of the cities, which may differ hugely in size.
+fn define_at_random(region: Str, edit rng: random.Rng) -> Area {
+  var names = copy model_cities, cities = List<(Text, Int)>()
+  rng.shuffle(edit names)
+  for name in names[..1 + rng.below(names.size)] {
+    most = if rng.below(4) == 0 { 1_000_000_000 } else { 9 }
+    cities.push((name, 1 + rng.below(most)))
+  }
+
+  base = any_celsius(edit rng)
+  define(region, base, cities)
+  Area { base: F64(base), populations: Map.of_pairs(cities) }
+}
+
 test "the server agrees with a plain model, in whatever order the pieces come" (seed: u64) {
   var rng = random.new(seed)
   var world = World {
-    base: 18.0,
-    populations: Map.of_pairs([("oslo", 3), ("bergen", 1)]),
     earlier: shape_issued(1, 0, edit rng),
     later: shape_issued(1 + rng.below(3), 6 * (1 + rng.below(3)), edit rng),
   }
 
   with_server(() => {
-    _ = feed().put("/regions/north", north)
+    regions = ["north", "south"]
+    var areas = Map<Text, Area>()
+    for region in regions { areas[region] = define_at_random(region, edit rng) }
     for run in [world.earlier, world.later] { expect declare_run(run) == 201 }
 
     for piece in shuffled_deliveries(world, edit rng).chunks(7) {
       var readings = Map<Text, List<Text>>(), observations = List<Text>()
       for delivery in piece {
-        celsius = Celsius.units(rng.below(4000) - 1000)
+        celsius = any_celsius(edit rng)
         match delivery {
           :forecast(run, city, day, member) => {
             readings.get_or_insert(run, []).push(reading(city, day, member, celsius))
@@ -517,8 +600,16 @@ test "the server agrees with a plain model, in whatever order the pieces come" (
 
       for run, of_run in readings { expect post_to(run, of_run).status() == 200 }
       expect observe(observations).status() == 200
-      expect_change_as_in(world)
-      for run in [world.earlier, world.later] { expect_demand_as_in(world, run) }
+      if rng.below(4) == 0 {
+        region = regions[rng.below(2)]
+        areas[region] = define_at_random(region, edit rng)
+      }
+
+      for region, area in areas {
+        world.area = area
+        expect_change_as_in(world, region)
+        for run in [world.earlier, world.later] { expect_demand_as_in(world, region, run) }
+      }
     }
   })
 }

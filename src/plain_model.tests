@@ -5,10 +5,11 @@ pub data Shape { issued: Text, first_day: Int, last_day: Int, members: Int }
 
 fn Shape.has_day(self, day: Int) -> Bool { @first_day <= day <= @last_day }
 
+pub data Area { base: F64 = 0.0, populations: Map<Text, Int> = Map() }
+
 // A run is known by its time of issue. A cell is a run, a city, a day and a member.
 pub data World {
-  base: F64,
-  populations: Map<Text, Int>,
+  area: Area = Area {},  // the region that's being reported on
   earlier: Shape,
   later: Shape,
   cells: Map<(Text, Text, Int, Int), F64> = Map(),
@@ -25,7 +26,7 @@ pub data Progress { received: Int = 0, expected: Int = 0, incomplete_cities: Lis
 
 pub fn World.progress(self, run: Shape) -> Progress {
   var progress = Progress {}
-  for city, _ in @populations {
+  for city, _ in @area.populations {
     for day in run.first_day..=run.last_day {
       for member in 0..run.members {
         progress.expected += 1
@@ -43,11 +44,11 @@ pub fn World.progress(self, run: Shape) -> Progress {
 
 pub fn World.is_complete(self, run: Shape) -> Bool { @progress(run).incomplete_cities.is_empty() }
 
-pub fn World.population(self) -> Int { @populations.values().sum() }
+pub fn World.population(self) -> Int { @area.populations.values().sum() }
 
 fn World.mean_degree_days(self, temperatures: [F64]) -> F64 {
   if temperatures.is_empty() { return 0.0 }
-  temperatures.sum(temperature => max(@base - temperature, 0.0)) / F64(temperatures.size)
+  temperatures.sum(temperature => max(@area.base - temperature, 0.0)) / F64(temperatures.size)
 }
 
 pub fn World.compared_days(self) -> List<Day> {
@@ -63,7 +64,7 @@ pub fn World.compared_days(self) -> List<Day> {
     }
 
     var population = 0, before = 0.0, after = 0.0
-    for city, people in @populations {
+    for city, people in @area.populations {
       var was = List<F64>(), now = List<F64>()
       for member in 0..max(@earlier.members, @later.members) {
         (old_cell, new_cell) =
@@ -119,7 +120,7 @@ pub fn World.left_out(self) -> List<(Int, Text)> {
 // Whether a temperature or an observation that the change needs is still to come.
 pub fn World.is_provisional(self) -> Bool {
   for day in @earlier.first_day..=@earlier.last_day {
-    for city, _ in @populations {
+    for city, _ in @area.populations {
       if day < @later.first_day and not @observed.has((city, day)) { return true }
     }
   }
@@ -130,7 +131,7 @@ pub fn World.is_provisional(self) -> Bool {
 // Returns the population that has a temperature for the day, and its degree days.
 pub fn World.demand(self, run: Shape, day: Int) -> (Int, F64)? {
   var population = 0, total = 0.0
-  for city, people in @populations {
+  for city, people in @area.populations {
     temperatures = List.filled_by(run.members, it => @cell(run, city, day, it)).filter_map(it => it)
     if temperatures.is_empty() { continue }
     population += people
