@@ -2,7 +2,7 @@
 import json
 import random
 import tasks
-import server/scenarios { Reply, TestClient, anonymous, as_user, kill, start }
+import server/scenarios { Reply, TestClient, anonymous, as_user, kill, power_loss, start }
 import ./degree_days { DegreeDays }
 import ./plain_model { Area, Shape, World }
 import ./region { Celsius }
@@ -263,6 +263,48 @@ test "an observation can be corrected, but not made ahead of time" {
     restart()
     expect observe([today]).int_at("unchanged") == 1
     expect observe([observation("oslo", "2027-03-01", 4)]).int_at("corrected") == 1
+  })
+}
+
+test "a piece with one bad observation neither adds nor corrects any" {
+  with_server(() => {
+    (stored, added) = (observation("oslo", date(1), 5), observation("bergen", date(1), 5))
+    _ = observe([stored])
+    for bad in [
+      observation("oslo", "2027-03-02", 5),
+      observation("oslo", "2027-02-29", 5),
+      observation("Oslo", date(2), 5),
+      added.replace("5.00", "-999"),
+    ] {
+      expect observe([observation("oslo", date(1), 4), added, bad]).status() == 400
+    }
+
+    expect observe([stored, added]).body == `{"added":1,"corrected":0,"unchanged":1}`
+  })
+}
+
+test "feeds that post observations at once lose nothing, and just one adds what they share" {
+  with_server(() => {
+    in_all = observation("bergen", date(1), 5)
+    own = List.filled_by(3, at => observation("oslo", date(1 + at), 5))
+    receipts = simulate(only: [], () => tasks.map_index(3, at => observe([own[at], in_all])))
+    expect receipts.map(receipt => receipt.int_at("added")).sorted() == [1, 1, 2]
+    expect observe(own + [in_all]).int_at("unchanged") == 4
+  })
+}
+
+test "whatever fails, observations are saved whole or not at all, and kept once they're accepted" {
+  with_server(() => {
+    (older, corrected) = (observation("oslo", date(1), 5), observation("oslo", date(2), 6))
+    expect observe([older, observation("oslo", date(2), 9)]).status() == 200
+    piece = [corrected, observation("bergen", date(2), 7)]
+    first_try = simulate(() => observe(piece))
+    power_loss()
+    start([])
+    receipt = observe([older] + piece).body
+    was_saved = receipt == `{"added":0,"corrected":0,"unchanged":3}`
+    left_nothing = receipt == `{"added":1,"corrected":1,"unchanged":1}`
+    expect was_saved or (left_nothing and first_try.end is not :status(200))
   })
 }
 

@@ -21,7 +21,7 @@ pub const database = saved_state.Database<State>.new()
 
 pub State is saved_state.Stored {
   fn rules(before: State, after: State, edit tx: Tx) {
-    State { regions: _, runs, ensembles, observations: _ } = after
+    State { regions: _, runs, ensembles, observations } = after
 
     shapes_kept = runs.all_changes(before.runs, (key, old_run, new_run) => {
       if new_run is none {
@@ -53,5 +53,9 @@ pub State is saved_state.Stored {
     )
 
     tx.guard_rule("a temperature is kept for as long as its run", none_lost)
+
+    all_observed_kept =
+      observations.all_changes(before.observations, (_, _, now) => now is not none)
+    tx.guard_rule("an observation may be corrected, but is never removed", all_observed_kept)
   }
 }

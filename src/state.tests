@@ -6,11 +6,13 @@ const issued = Moment.epoch()
 
 fn day(number: Int) -> Date { Date.of(1970, 1, number) else panic("that's a date") }
 
-// Returns whether the rules allow a change to a run of one day and two members, one of which is in.
+// Returns whether the rules allow a change to a run of one day and two members, one of which is in,
+// and to one observation.
 fn allows(change: fn(edit State)) -> Bool {
   var before = State {}
   before.runs.insert(("gefs", issued), Run { first_day: day(1), last_day: day(1), members: 2 })
   put_members(edit before, 1, [5, none])
+  before.observations.put((day(1), "oslo"), 5)
   var after = copy before, tx = saved_state.fake_tx("", issued)
   change(edit after)
   saved_state.run_rules(before, after, edit tx)
@@ -43,4 +45,17 @@ test "a temperature is kept for as long as its run" {
   expect allows(state => put_members(edit state, 1, [4, none]))
   expect not allows(state => put_members(edit state, 1, [none, 6]))
   expect not allows(state => state.ensembles.clear())
+}
+
+test "an observation may be corrected, but is never removed" {
+  expect allows(state => state.observations.put((day(1), "oslo"), 4))
+  expect allows(state => state.observations.put((day(2), "oslo"), 4))
+  expect not allows(state => state.observations.remove((day(1), "oslo")))
+
+  // Nor does it go with the run that it replaced.
+  expect not allows(state => {
+    state.runs.clear()
+    state.ensembles.clear()
+    state.observations.clear()
+  })
 }
