@@ -7,7 +7,7 @@ import server/verbs { Verbs }
 import ./ensemble { Ensemble }
 import ./region { Celsius, Name }
 import ./run { RunKey }
-import ./state { database, State }
+import ./state { database, Cell, State }
 
 // Other writers wait while a piece is saved, or a run is removed.
 const max_piece_size = 10_000
@@ -47,11 +47,45 @@ fn post_temperatures(
   })
 }
 
+spec fn last_reading(key: RunKey, readings: [Reading], cell: Cell, member: Int) -> Celsius? {
+  last = readings.last() else return none
+  if (key.0, key.1, last.day, last.city) == cell and last.member == member { return last.celsius }
+  last_reading(key, readings[..readings.size - 1], cell, member)
+}
+
+// Whether each temperature is the last one that the readings give, or else is as it was before.
+spec fn has_taken(state: State, before: State, key: RunKey, readings: [Reading]) -> Bool {
+  every cell: Cell, member: Int {
+    state.temperature(cell, member)
+      == (last_reading(key, readings, cell, member) else before.temperature(cell, member))
+  }
+}
+
+spec fn fits_run(state: State, key: RunKey, readings: [Reading]) -> Bool {
+  run = state.runs.row(key) else return false
+  every reading in readings {
+    run.first_day <= reading.day <= run.last_day and 0 <= reading.member < run.members
+  }
+}
+
 // A failure may leave some of the readings in `state`, for the store to roll back.
 fn save_temperatures(edit state: State, key: RunKey, readings: [Reading]) -> Receipt {
+  claim if succeeds { has_taken(state, old state, key, readings) }
+
+  // A piece is accepted if it fits a declared run, unless that leaves the run with too much.
+  claim succeeds
+    == (fits_run(old state, key, readings) and state.ensembles.count_under(key) <= 100_000)
+
   run = state.runs.get(key) else fail error.not_found("no such run")
   var receipt = Receipt {}
   for at, reading in readings {
+    invariant has_taken(state, old state, key, readings[..at])
+    invariant every cell: Cell {
+      if (old state).ensembles.row(cell) is some(was) {
+        state.ensembles.row(cell) is some(now) and now.members.size == was.members.size
+      }
+    }
+
     if not run.covers(reading.day) {
       fail error.bad_request(
         "temperatures[{at}] is for a day that the run lacks",
@@ -89,18 +123,42 @@ data ObservedPiece is Json { observations: Observations }
 
 fn post_observations(writer: Staff<Text>, request: Request, piece: ObservedPiece) -> Response {
   database.write(request, writer, (state, tx) => {
-    var receipt = Receipt {}
-    for at, observation in piece.observations {
-      // Today in UTC may be over already, in the far east.
-      if observation.day > time.date(tx.now) {
-        fail error.bad_request("observations[{at}] is for a day to come", code: "in_the_future")
-      }
+    http.json_of(200, save_observations(edit state, time.date(tx.now), piece.observations))
+  })
+}
 
-      key = (observation.day, observation.city)
-      receipt.count(state.observations.get(key), observation.celsius)
-      state.observations.put(key, observation.celsius)
+spec fn last_observed(observations: [Observation], key: (Date, Text)) -> Celsius? {
+  last = observations.last() else return none
+  if (last.day, last.city) == key { return last.celsius }
+  last_observed(observations[..observations.size - 1], key)
+}
+
+// Whether each observation is the last one that the piece gives, or else is as it was before.
+spec fn has_observed(state: State, before: State, observations: [Observation]) -> Bool {
+  every key: (Date, Text) {
+    state.observations.row(key)
+      == (last_observed(observations, key) else before.observations.row(key))
+  }
+}
+
+// A failure may leave some of the observations in `state`, for the store to roll back.
+fn save_observations(edit state: State, today: Date, observations: [Observation]) -> Receipt {
+  claim succeeds == every observation in observations { observation.day <= today }
+  claim if succeeds { has_observed(state, old state, observations) }
+
+  var receipt = Receipt {}
+  for at, observation in observations {
+    invariant has_observed(state, old state, observations[..at])
+
+    // Today in UTC may be over already, in the far east.
+    if observation.day > today {
+      fail error.bad_request("observations[{at}] is for a day to come", code: "in_the_future")
     }
 
-    http.json_of(200, receipt)
-  })
+    key = (observation.day, observation.city)
+    receipt.count(state.observations.get(key), observation.celsius)
+    state.observations.put(key, observation.celsius)
+  }
+
+  receipt
 }

@@ -7,6 +7,9 @@ import ./ensemble { Ensemble }
 import ./region { Celsius, Region }
 import ./run { Run, RunKey }
 
+// The key of an ensemble.
+pub type Cell = (Text, Moment, Date, Text)
+
 pub type State {
   pub regions: store.Table<Text, Region> = store.Table(),  // by name
   pub runs: store.Table<RunKey, Run> = store.Table(),
@@ -18,6 +21,23 @@ pub type State {
 pub State is store.Tables
 
 pub const database = saved_state.Database<State>.new()
+
+pub spec fn State.temperature(self, cell: Cell, member: Int) -> Celsius? {
+  try (try @ensembles.row(cell)).members.get(member)
+}
+
+// Every stored temperature is for one of the days and members of a stored run.
+pub spec fn State.is_valid(self) -> Bool {
+  every key: Cell {
+    if @ensembles.row(key) is some(ensemble) {
+      @runs.row((key.0, key.1)) is some(run)
+        and run.covers(key.2)
+        and ensemble.members.size == run.members
+    }
+  }
+}
+
+pub proof fn new_state_is_valid() { claim State {}.is_valid() }
 
 pub State is saved_state.Stored {
   fn rules(before: State, after: State, edit tx: Tx) {
@@ -31,7 +51,11 @@ pub State is saved_state.Stored {
       }
     })
 
-    tx.guard_rule("a run stays as declared, until it's removed with its temperatures", shapes_kept)
+    keeps_runs = tx.keeps_rule(
+      "a run stays as declared, until it's removed with its temperatures",
+      shapes_kept,
+    )
+    proved require keeps_runs
 
     all_fit = ensembles.all_changes(
       before.ensembles,
@@ -52,10 +76,18 @@ pub State is saved_state.Stored {
       },
     )
 
-    tx.guard_rule("a temperature is kept for as long as its run", none_lost)
+    keeps_temperatures = tx.keeps_rule("a temperature is kept for as long as its run", none_lost)
+    proved require keeps_temperatures
 
-    all_observed_kept =
-      observations.all_changes(before.observations, (_, _, now) => now is not none)
-    tx.guard_rule("an observation may be corrected, but is never removed", all_observed_kept)
+    none_removed = observations.all_changes(before.observations, (_, _, now) => now is not none)
+    keeps_observations =
+      tx.keeps_rule("an observation may be corrected, but is never removed", none_removed)
+    proved require keeps_observations
+
+    // That a temperature fits its run can only be proved if the stored ones do.
+    if not tx.skips_proof {
+      proved require if before.is_valid() { after.is_valid() }
+      proved require if before.is_valid() { all_fit }
+    }
   }
 }
