@@ -18,6 +18,13 @@ pub fn Ensemble.temperatures(self) -> List<Celsius> {
   @members.filter_map(temperature => temperature)
 }
 
+pub fn Ensemble.received(self) -> Int {
+  claim 0 <= result <= @members.size
+  claim (result == @members.size) == every member in 0..@members.size { has_member(self, member) }
+
+  @members.count(temperature => temperature is not none)
+}
+
 pub spec fn has_member(ensemble: Ensemble, member: Int) -> Bool {
   0 <= member < ensemble.members.size and ensemble.members[member] is not none
 }

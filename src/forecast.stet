@@ -41,12 +41,88 @@ pub data Progress {
   incomplete_cities: List<Text>,
 }
 
+// Whether this is one of the store's runs, as it was declared, in a store that has kept its rules.
+pub spec fn Forecast.is_from(self, state: State) -> Bool {
+  state.is_valid() and state.runs.row((@model, @issued)) == some(@run)
+}
+
+spec fn Forecast.has_all_members(self, state: State, day: Date, city: Text) -> Bool {
+  every member in 0..@run.members {
+    state.temperature((@model, @issued, day, city), member) is not none
+  }
+}
+
+spec fn Forecast.has_all_days(self, state: State, city: Text) -> Bool {
+  every day: Date {
+    if @run.first_day <= day <= @run.last_day { @has_all_members(state, day, city) }
+  }
+}
+
+// Whether every city of the region has a temperature for every declared day and member.
+pub spec fn Forecast.is_complete(self, state: State, region: Region) -> Bool {
+  every city in region.cities { @has_all_days(state, city.name) }
+}
+
+fn Forecast.received_on(self, state: State, day: Date, city: Text) -> Int {
+  claim if @is_from(state) {
+    result <= @run.members and (result == @run.members) == @has_all_members(state, day, city)
+  }
+
+  @ensemble(state, day, city).received()
+}
+
+fn Forecast.received_of(self, state: State, days: [Date], city: Text) -> Int {
+  claim if @is_from(state) {
+    result <= days.size * @run.members
+      and (result == days.size * @run.members)
+        == every day in days { @has_all_members(state, day, city) }
+  }
+
+  var received = 0
+  for at, day in days {
+    invariant if @is_from(state) {
+      received <= at * @run.members
+        and (received == at * @run.members)
+          == every done in days[..at] { @has_all_members(state, done, city) }
+    }
+
+    received += @received_on(state, day, city)
+  }
+
+  received
+}
+
 pub fn Forecast.progress(self, state: State, region: Region) -> Progress {
+  claim result.issued == @issued
+  claim if @is_from(state) { result.complete == @is_complete(state, region) }
+  claim if @is_from(state) {
+    result.incomplete_cities
+      == region.cities.filter(city => not @has_all_days(state, city.name)).map(city => city.name)
+  }
+
+  claim if @is_from(state) {
+    result.received <= result.expected and result.complete == (result.received == result.expected)
+  }
+
   days = @run.days()
   expected_of_city = days.size * @run.members
   var received = 0, incomplete_cities = List<Text>()
-  for city in region.cities {
-    received_of_city = days.sum(day => @ensemble(state, day, city.name).temperatures().size)
+  for at, city in region.cities {
+    invariant if @is_from(state) {
+      incomplete_cities
+        == region.cities[..at].filter(it => not @has_all_days(state, it.name)).map(it => it.name)
+    }
+
+    invariant if @is_from(state) {
+      received <= at * expected_of_city
+        and incomplete_cities.is_empty() == (received == at * expected_of_city)
+    }
+
+    received_of_city = @received_of(state, days, city.name)
+    prove if @is_from(state) {
+      (received_of_city == expected_of_city) == @has_all_days(state, city.name)
+    }
+
     received += received_of_city
     if received_of_city < expected_of_city { incomplete_cities.push(city.name) }
   }

@@ -14,7 +14,12 @@ pub data Run is Json { first_day: Date, last_day: Date, members: MemberCount }
 
 pub fn Run.covers(self, day: Date) -> Bool { @first_day <= day <= @last_day }
 
-pub fn Run.days(self) -> List<Date> { @first_day.through(@last_day) }
+pub fn Run.days(self) -> List<Date> {
+  claim every day: Date { result.has(day) == (@first_day <= day <= @last_day) }
+  claim every at in 1..result.size { result[at - 1] < result[at] }
+
+  @first_day.through(@last_day)
+}
 
 // A model's name, and the time at which it issued the run.
 pub type RunKey = (Text, Moment)
