@@ -1,6 +1,6 @@
 // Compares two runs on one day, and says which part of the change that day belongs to.
 import time { Date }
-import ./degree_days { Daily, Sample }
+import ./degree_days { Counted, Daily, Sample }
 import ./ensemble { Ensemble }
 import ./region { max_cities, Celsius, Population }
 import ./run { Run }
@@ -10,6 +10,12 @@ pub type Part = revised | newly_covered | observed
 // Returns none for a day that's in no part: one that neither run covers, or one beyond the later
 // run's end.
 pub fn part_of(day: Date, earlier: Run, later: Run) -> Part? {
+  spec is_in_earlier = earlier.first_day <= day <= earlier.last_day
+  spec is_in_later = later.first_day <= day <= later.last_day
+  claim (result is some(:revised)) == (is_in_earlier and is_in_later)
+  claim (result is some(:newly_covered)) == (is_in_later and not is_in_earlier)
+  claim (result is some(:observed)) == (is_in_earlier and day < later.first_day)
+
   if later.covers(day) {
     if earlier.covers(day) { :revised } else { :newly_covered }
   } else if earlier.covers(day) and day < later.first_day {
@@ -32,10 +38,70 @@ spec fn runs_agree(cities: [CityDay]) -> Bool {
   every city in cities { ensemble.agree(city.earlier, city.later) }
 }
 
+// What counts toward a day's figure before the change. A new day counts from nothing.
+spec fn counted_before(part: Part, are_complete: Bool, cities: [CityDay]) -> [Counted] {
+  cities.map(city => Counted {
+    population: city.population,
+    temperatures: match part {
+      :revised => if are_complete {
+        ensemble.arrived(city.earlier)
+      } else {
+        ensemble.shared(city.earlier, city.later)
+      }
+      :newly_covered => []
+      :observed => if city.observed is none { [] } else { ensemble.arrived(city.earlier) }
+    },
+  })
+}
+
+spec fn counted_after(part: Part, are_complete: Bool, cities: [CityDay]) -> [Counted] {
+  cities.map(city => Counted {
+    population: city.population,
+    temperatures: match part {
+      :revised => if are_complete {
+        ensemble.arrived(city.later)
+      } else {
+        ensemble.shared(city.later, city.earlier)
+      }
+      :newly_covered => ensemble.arrived(city.later)
+      :observed => if city.observed is some(celsius) { [celsius] } else { [] }
+    },
+  })
+}
+
+pub spec fn has_right_figures(
+  day: Comparison,
+  base: Celsius,
+  are_complete: Bool,
+  cities: [CityDay],
+) -> Bool {
+  degree_days.is_demand_of(day.before, base, counted_before(day.part, are_complete, cities))
+    and degree_days.is_demand_of(day.after, base, counted_after(day.part, are_complete, cities))
+    and day.population == degree_days.people_in(counted_after(day.part, are_complete, cities))
+}
+
+// Why a day counts for nothing, or none if it has to be compared.
+pub spec fn omission(part: Part?, are_complete: Bool, cities: [CityDay]) -> Omission? {
+  if part is none { return :beyond_later_run }
+  if not are_complete {
+    has_shared = any city in cities { ensemble.shared(city.later, city.earlier).size > 0 }
+    return if part is some(:revised) and has_shared { none } else { :run_incomplete }
+  }
+
+  is_observed = any city in cities { city.observed is not none }
+  if part is some(:observed) and not is_observed { :awaiting_observations } else { none }
+}
+
 // `are_complete` says whether both runs have all their days and members, for all of the region.
 pub fn compare_day(base: Celsius, part: Part?, are_complete: Bool, cities: [CityDay]) -> Outcome {
   require cities.size <= max_cities
   claim if result is :compared(day) { part == day.part and (are_complete or day.part is :revised) }
+
+  claim match result {
+    :compared(day) => omission(part, are_complete, cities) is none
+      and has_right_figures(day, base, are_complete, cities)
+    :left_out(reason) => omission(part, are_complete, cities) == reason
+  }
 
   // A day that both runs cover is compared as soon as they have one temperature in common.
   claim if part is some(:revised) and not are_complete {
@@ -52,15 +118,18 @@ pub fn compare_day(base: Celsius, part: Part?, are_complete: Bool, cities: [City
     (none, _) => :left_out(:beyond_later_run)
     (some(:revised), false) => on_shared_members(base, cities)
     (some(_), false) => :left_out(:run_incomplete)
-    (some(:revised), true) =>
-      compared(base, :revised, earlier_samples(cities), later_samples(cities))
-    (some(:newly_covered), true) => compared(base, :newly_covered, [], later_samples(cities))
+    (some(:revised), true) => on_all_members(base, cities)
+    (some(:newly_covered), true) => from_nothing(base, cities)
     (some(:observed), true) => against_observations(base, cities)
   }
 }
 
 fn on_shared_members(base: Celsius, cities: [CityDay]) -> Outcome {
-  claim if result is :compared(day) { day.part is :revised }
+  require cities.size <= max_cities
+  claim if result is :compared(day) {
+    day.part is :revised and has_right_figures(day, base, false, cities)
+  }
+
   claim if result is :compared(day) and runs_agree(cities) { day.after == day.before }
 
   before = cities.filter_map(city => {
@@ -79,6 +148,8 @@ fn on_shared_members(base: Celsius, cities: [CityDay]) -> Outcome {
     ensemble.agreeing_share_alike(city.earlier, city.later)
   }
 
+  proof degree_days.samples_add_up(base, before, counted_before(:revised, false, cities))
+  proof degree_days.samples_add_up(base, after, counted_after(:revised, false, cities))
   if after.is_empty() {
     :left_out(:run_incomplete)
   } else {
@@ -86,19 +157,49 @@ fn on_shared_members(base: Celsius, cities: [CityDay]) -> Outcome {
   }
 }
 
+fn on_all_members(base: Celsius, cities: [CityDay]) -> Outcome {
+  require cities.size <= max_cities
+  claim result is :compared(day)
+    and day.part is :revised
+    and has_right_figures(day, base, true, cities)
+
+  (before, after) = (earlier_samples(cities), later_samples(cities))
+  proof degree_days.samples_add_up(base, before, counted_before(:revised, true, cities))
+  proof degree_days.samples_add_up(base, after, counted_after(:revised, true, cities))
+  compared(base, :revised, before, after)
+}
+
+fn from_nothing(base: Celsius, cities: [CityDay]) -> Outcome {
+  require cities.size <= max_cities
+  claim result is :compared(day)
+    and day.part is :newly_covered
+    and has_right_figures(day, base, true, cities)
+
+  after = later_samples(cities)
+  proof degree_days.samples_add_up(base, after, counted_after(:newly_covered, true, cities))
+  compared(base, :newly_covered, [], after)
+}
+
 // Observations come piece by piece too, so a city that has none is left out of both sides.
 fn against_observations(base: Celsius, cities: [CityDay]) -> Outcome {
+  require cities.size <= max_cities
+  claim if result is :compared(day) {
+    day.part is :observed and has_right_figures(day, base, true, cities)
+  }
+
   after = cities.filter_map(city => {
     Sample { population: city.population, temperatures: [try city.observed] }
   })
 
   if after.is_empty() { return :left_out(:awaiting_observations) }
-  compared(
-    base,
-    :observed,
-    earlier_samples(cities.filter(city => city.observed is not none)),
-    after,
-  )
+  before = cities.filter_map(city => {
+    if city.observed is none { return none }
+    degree_days.sample_of(city.population, city.earlier.temperatures())
+  })
+
+  proof degree_days.samples_add_up(base, before, counted_before(:observed, true, cities))
+  proof degree_days.samples_add_up(base, after, counted_after(:observed, true, cities))
+  compared(base, :observed, before, after)
 }
 
 fn earlier_samples(cities: [CityDay]) -> List<Sample> {
@@ -137,4 +238,14 @@ pub proof fn only_what_is_shared_counts(
   require every at in 0..others.size { share_the_same(some_cities[at], others[at]) }
 
   claim compare_day(base, part, false, some_cities) == compare_day(base, part, false, others)
+
+  prove counted_before(:revised, false, some_cities) == counted_before(:revised, false, others)
+  prove counted_after(:revised, false, some_cities) == counted_after(:revised, false, others)
+  prove omission(part, false, some_cities) == omission(part, false, others)
+
+  if compare_day(base, part, false, some_cities) is :compared(a)
+      and compare_day(base, part, false, others) is :compared(b) {
+    degree_days.demand_is_unique(a.before, b.before, base, counted_before(:revised, false, others))
+    degree_days.demand_is_unique(a.after, b.after, base, counted_after(:revised, false, others))
+  }
 }

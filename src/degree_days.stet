@@ -38,6 +38,13 @@ fn rounded_mean(total: Int, count: Int) -> Daily {
   DegreeDays.units((2 * total + count) / (2 * count))
 }
 
+// The mean of the degree days of each temperature, rounded like `is_nearest`.
+pub spec fn city_mean(base: Celsius, temperatures: [Celsius]) -> Int {
+  if temperatures.is_empty() { return 0 }
+  total = temperatures.sum(temperature => shortfall(base, temperature))
+  (2 * total + temperatures.size) / (2 * temperatures.size)
+}
+
 // The mean of the members' degree days, which is more than the degree days of their mean
 // temperature whenever they lie on both sides of the base.
 pub fn of_city(base: Celsius, sample: Sample) -> Daily {
@@ -46,6 +53,8 @@ pub fn of_city(base: Celsius, sample: Sample) -> Daily {
     sample.temperatures.sum(temperature => shortfall(base, temperature)),
     sample.temperatures.size,
   )
+
+  claim result.units == city_mean(base, sample.temperatures)
 
   // Warm members never cancel a cold one, and without a cold one there's no demand.
   claim (result > 0) == sample.temperatures.any(temperature => temperature < base)
@@ -69,9 +78,58 @@ pub fn of_region(base: Celsius, samples: [Sample]) -> Daily {
     )
   }
 
+  claim samples.is_empty()
+    or is_nearest(
+      result.units,
+      samples.sum(sample => sample.population * city_mean(base, sample.temperatures)),
+      samples.sum(sample => sample.population),
+    )
+
   if samples.is_empty() { return 0 }
   total = samples.sum(sample => sample.population * of_city(base, sample).units)
   rounded_mean(total, population_of(samples))
+}
+
+// A city, and those of its temperatures that count toward a figure. There may be none.
+pub spec data Counted { population: Int, temperatures: List<Celsius> }
+
+// The population of the cities that have a temperature.
+pub spec fn people_in(cities: [Counted]) -> Int {
+  cities.sum(city => if city.temperatures.is_empty() { 0 } else { city.population })
+}
+
+// The spec's rule for a figure: degree days for each member, then their mean for each city, and
+// then the cities' mean by population.
+pub spec fn is_demand_of(amount: Daily, base: Celsius, cities: [Counted]) -> Bool {
+  if people_in(cities) == 0 { return amount == 0 }
+  total = cities.sum(city => city.population * city_mean(base, city.temperatures))
+  is_nearest(amount.units, total, people_in(cities))
+}
+
+// The rule leaves no choice of figure.
+pub proof fn demand_is_unique(a: Daily, b: Daily, base: Celsius, cities: [Counted]) {
+  claim if is_demand_of(a, base, cities) and is_demand_of(b, base, cities) { a == b }
+}
+
+// Whether these are the samples of just those cities that have a temperature.
+pub spec fn are_samples_of(samples: [Sample], cities: [Counted]) -> Bool {
+  samples.map(it => Counted { population: it.population, temperatures: it.temperatures })
+    == cities.filter(city => not city.temperatures.is_empty())
+}
+
+// A city with no temperatures adds nothing to either sum, so it needs no sample.
+pub proof fn samples_add_up(base: Celsius, samples: [Sample], cities: [Counted]) {
+  require are_samples_of(samples, cities)
+
+  claim samples.sum(sample => sample.population) == people_in(cities)
+  claim samples.sum(sample => sample.population * city_mean(base, sample.temperatures))
+    == cities.sum(city => city.population * city_mean(base, city.temperatures))
+  claim samples.is_empty() == (people_in(cities) == 0)
+
+  spec present = cities.filter(city => not city.temperatures.is_empty())
+  prove samples.sum(sample => sample.population) == present.sum(city => city.population)
+  prove samples.sum(sample => sample.population * city_mean(base, sample.temperatures))
+    == present.sum(city => city.population * city_mean(base, city.temperatures))
 }
 
 // A region is never colder than its coldest city, nor milder than its mildest.

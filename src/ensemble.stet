@@ -13,8 +13,14 @@ pub fn Ensemble.awaiting(members: Int) -> Ensemble {
 
 pub fn Ensemble.temperature_of(self, member: Int) -> Celsius? { try @members.get(member) }
 
+pub spec fn arrived(ensemble: Ensemble) -> [Celsius] {
+  ensemble.members.flat_map(member => if member is some(celsius) { [celsius] } else { [] })
+}
+
 // The temperatures that have arrived.
 pub fn Ensemble.temperatures(self) -> List<Celsius> {
+  claim result == arrived(self)
+
   @members.filter_map(temperature => temperature)
 }
 
