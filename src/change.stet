@@ -5,6 +5,7 @@ import ./comparison { CityDay, Comparison, Omission, Part }
 import ./degree_days { Daily, DegreeDays }
 import ./forecast { Forecast, Progress }
 import ./region { Region }
+import ./run { Run }
 import ./state { State }
 import ./totals { Totals }
 
@@ -29,13 +30,62 @@ pub data Change is Json {
   left_out: List<LeftOut>,
 }
 
+spec fn moved_in(part: Part, days: [DayChange]) -> Int {
+  days.sum(day => if day.part == part { day.change.units } else { 0 })
+}
+
+// Whether an analyst who adds up the days of the reply gets its totals.
+spec fn add_up_to(days: [DayChange], sums: Totals) -> Bool {
+  sums.before.units == days.sum(day => day.before.units)
+    and sums.after.units == days.sum(day => day.after.units)
+    and sums.change.units == days.sum(day => day.change.units)
+    and sums.parts.revised.units == moved_in(:revised, days)
+    and sums.parts.newly_covered.units == moved_in(:newly_covered, days)
+    and sums.parts.observed.units == moved_in(:observed, days)
+}
+
+spec fn times_listed(day: Date, days: [DayChange], left_out: [LeftOut]) -> Int {
+  days.count(it => it.day == day) + left_out.count(it => it.day == day)
+}
+
+spec fn is_in_either(day: Date, earlier: Run, later: Run) -> Bool {
+  earlier.first_day <= day <= earlier.last_day or later.first_day <= day <= later.last_day
+}
+
 pub fn report(state: State, region: Region, earlier: Forecast, later: Forecast) -> Change {
+  claim add_up_to(result.days, result.totals)
+  claim every day in result.days { day.change == day.after - day.before }
+  claim result.totals.change == result.totals.after - result.totals.before
+  claim result.totals.change
+    == result.totals.parts.revised
+      + result.totals.parts.newly_covered
+      + result.totals.parts.observed
+
+  // Each day of either run is listed just once, and no other day is.
+  claim every day: Date {
+    times_listed(day, result.days, result.left_out)
+      == Int(is_in_either(day, earlier.run, later.run))
+  }
+
   from = earlier.progress(state, region)
   to = later.progress(state, region)
   are_complete = from.complete and to.complete
 
   var days = List<DayChange>(), left_out = List<LeftOut>(), comparisons = List<Comparison>()
-  for day in days_of_either(earlier, later) {
+  dates = days_of_either(earlier, later)
+  for at, day in dates {
+    invariant comparisons == days.map(it => Comparison {
+      part: it.part,
+      population: it.population,
+      before: it.before,
+      after: it.after,
+    })
+
+    invariant every listed in days { listed.change == listed.after - listed.before }
+    invariant every date: Date {
+      times_listed(date, days, left_out) == dates[..at].count(it => it == date)
+    }
+
     cities = region.cities.map(city => CityDay {
       population: city.population,
       earlier: earlier.ensemble(state, day, city.name),
@@ -67,5 +117,23 @@ pub fn report(state: State, region: Region, earlier: Forecast, later: Forecast) 
 }
 
 fn days_of_either(earlier: Forecast, later: Forecast) -> List<Date> {
-  (earlier.run.days() + later.run.days().filter(day => not earlier.run.covers(day))).sorted()
+  claim every day: Date {
+    result.count(it => it == day) == Int(is_in_either(day, earlier.run, later.run))
+  }
+
+  (first, second) = (earlier.run.days(), later.run.days())
+  added = second.filter(day => not earlier.run.covers(day))
+  prove every day: Date { first.count(it => it == day) == Int(earlier.run.covers(day)) }
+  prove every day: Date { second.count(it => it == day) == Int(later.run.covers(day)) }
+  prove every day: Date {
+    added.count(it => it == day)
+      == if earlier.run.covers(day) { 0 } else { second.count(it => it == day) }
+  }
+
+  both = first + added
+  prove every day: Date {
+    both.count(it => it == day) == Int(is_in_either(day, earlier.run, later.run))
+  }
+
+  both.sorted()
 }

@@ -28,7 +28,13 @@ pub fn Forecast.previous(self, state: State) -> Forecast {
   Forecast { model: @model, issued, run }
 }
 
+pub spec fn Forecast.stored(self, state: State, day: Date, city: Str) -> Ensemble {
+  state.ensembles.row((@model, @issued, day, city)) else Ensemble {}
+}
+
 pub fn Forecast.ensemble(self, state: State, day: Date, city: Str) -> Ensemble {
+  claim result == @stored(state, day, city)
+
   state.ensembles.get((@model, @issued, day, city)) else Ensemble {}
 }
 

@@ -16,6 +16,7 @@ pub fn Run.covers(self, day: Date) -> Bool { @first_day <= day <= @last_day }
 
 pub fn Run.days(self) -> List<Date> {
   claim every day: Date { result.has(day) == (@first_day <= day <= @last_day) }
+  claim every day: Date { result.count(it => it == day) <= 1 }
   claim every at in 1..result.size { result[at - 1] < result[at] }
 
   @first_day.through(@last_day)
