@@ -1,7 +1,7 @@
 // Explains how a region's heating demand changed from one run to a later one.
 import json { Json }
 import time { Date }
-import ./comparison { CityDay, Comparison, Omission, Part }
+import ./comparison { CityDay, Comparison, Omission, Outcome, Part }
 import ./degree_days { Daily, DegreeDays }
 import ./forecast { Forecast, Progress }
 import ./region { Region }
@@ -52,6 +52,45 @@ spec fn is_in_either(day: Date, earlier: Run, later: Run) -> Bool {
   earlier.first_day <= day <= earlier.last_day or later.first_day <= day <= later.last_day
 }
 
+// What the store has for each of the region's cities on that day.
+spec fn stored_on(
+  day: Date,
+  state: State,
+  region: Region,
+  earlier: Forecast,
+  later: Forecast,
+) -> [CityDay] {
+  region.cities.map(city => CityDay {
+    population: city.population,
+    earlier: earlier.stored(state, day, city.name),
+    later: later.stored(state, day, city.name),
+    observed: state.observations.row((day, city.name)),
+  })
+}
+
+spec fn DayChange.comparison(self) -> Comparison {
+  Comparison { part: @part, population: @population, before: @before, after: @after }
+}
+
+// Whether this is what the rules make of the store's rows for that day.
+spec fn is_outcome_on(
+  outcome: Outcome,
+  day: Date,
+  are_complete: Bool,
+  state: State,
+  region: Region,
+  earlier: Forecast,
+  later: Forecast,
+) -> Bool {
+  comparison.is_right(
+    outcome,
+    region.base,
+    comparison.part_of(day, earlier.run, later.run),
+    are_complete,
+    stored_on(day, state, region, earlier, later),
+  )
+}
+
 pub fn report(state: State, region: Region, earlier: Forecast, later: Forecast) -> Change {
   claim add_up_to(result.days, result.totals)
   claim every day in result.days { day.change == day.after - day.before }
@@ -67,6 +106,42 @@ pub fn report(state: State, region: Region, earlier: Forecast, later: Forecast) 
       == Int(is_in_either(day, earlier.run, later.run))
   }
 
+  // Each run is called complete just if it is, and each day is compared or left out accordingly.
+  spec are_stored = earlier.is_from(state) and later.is_from(state)
+  spec called_complete = result.from.complete and result.to.complete
+  claim result.from.issued == earlier.issued and result.to.issued == later.issued
+  claim if are_stored {
+    result.from.complete == earlier.is_complete(state, region)
+      and result.to.complete == later.is_complete(state, region)
+  }
+
+  claim every it in result.days {
+    is_outcome_on(
+      :compared(it.comparison()),
+      it.day,
+      called_complete,
+      state,
+      region,
+      earlier,
+      later,
+    )
+  }
+
+  claim every it in result.left_out {
+    is_outcome_on(:left_out(it.reason), it.day, called_complete, state, region, earlier, later)
+  }
+
+  // What hasn't arrived never looks like a change in the weather.
+  claim if not called_complete {
+    result.provisional and result.totals.change == result.totals.parts.revised
+  }
+
+  claim if not called_complete and every day: Date {
+    comparison.runs_agree(stored_on(day, state, region, earlier, later))
+  } {
+    result.totals.change == 0
+  }
+
   from = earlier.progress(state, region)
   to = later.progress(state, region)
   are_complete = from.complete and to.complete
@@ -74,16 +149,29 @@ pub fn report(state: State, region: Region, earlier: Forecast, later: Forecast) 
   var days = List<DayChange>(), left_out = List<LeftOut>(), comparisons = List<Comparison>()
   dates = days_of_either(earlier, later)
   for at, day in dates {
-    invariant comparisons == days.map(it => Comparison {
-      part: it.part,
-      population: it.population,
-      before: it.before,
-      after: it.after,
-    })
+    invariant comparisons == days.map(it => it.comparison())
 
     invariant every listed in days { listed.change == listed.after - listed.before }
     invariant every date: Date {
       times_listed(date, days, left_out) == dates[..at].count(it => it == date)
+    }
+
+    invariant every it in days {
+      is_outcome_on(:compared(it.comparison()), it.day, are_complete, state, region, earlier, later)
+    }
+
+    invariant every it in left_out {
+      is_outcome_on(:left_out(it.reason), it.day, are_complete, state, region, earlier, later)
+    }
+
+    invariant if not are_complete {
+      every it in days { it.part is :revised }
+    }
+
+    invariant if not are_complete and every date: Date {
+      comparison.runs_agree(stored_on(date, state, region, earlier, later))
+    } {
+      every it in days { it.before == it.after }
     }
 
     cities = region.cities.map(city => CityDay {
@@ -93,6 +181,7 @@ pub fn report(state: State, region: Region, earlier: Forecast, later: Forecast) 
       observed: state.observations.get((day, city.name)),
     })
 
+    prove cities == stored_on(day, state, region, earlier, later)
     match comparison.compare_day(
       region.base,
       comparison.part_of(day, earlier.run, later.run),

@@ -34,7 +34,7 @@ pub data Comparison { part: Part, population: Int, before: Daily, after: Daily }
 pub type Omission = run_incomplete | awaiting_observations | beyond_later_run
 pub type Outcome = compared(Comparison) | left_out(Omission)
 
-spec fn runs_agree(cities: [CityDay]) -> Bool {
+pub spec fn runs_agree(cities: [CityDay]) -> Bool {
   every city in cities { ensemble.agree(city.earlier, city.later) }
 }
 
@@ -69,7 +69,7 @@ spec fn counted_after(part: Part, are_complete: Bool, cities: [CityDay]) -> [Cou
   })
 }
 
-pub spec fn has_right_figures(
+spec fn has_right_figures(
   day: Comparison,
   base: Celsius,
   are_complete: Bool,
@@ -81,7 +81,7 @@ pub spec fn has_right_figures(
 }
 
 // Why a day counts for nothing, or none if it has to be compared.
-pub spec fn omission(part: Part?, are_complete: Bool, cities: [CityDay]) -> Omission? {
+spec fn omission(part: Part?, are_complete: Bool, cities: [CityDay]) -> Omission? {
   if part is none { return :beyond_later_run }
   if not are_complete {
     has_shared = any city in cities { ensemble.shared(city.later, city.earlier).size > 0 }
@@ -92,16 +92,27 @@ pub spec fn omission(part: Part?, are_complete: Bool, cities: [CityDay]) -> Omis
   if part is some(:observed) and not is_observed { :awaiting_observations } else { none }
 }
 
+pub spec fn is_right(
+  outcome: Outcome,
+  base: Celsius,
+  part: Part?,
+  are_complete: Bool,
+  cities: [CityDay],
+) -> Bool {
+  match outcome {
+    :compared(day) => part == day.part
+      and omission(part, are_complete, cities) is none
+      and has_right_figures(day, base, are_complete, cities)
+    :left_out(reason) => omission(part, are_complete, cities) == reason
+  }
+}
+
 // `are_complete` says whether both runs have all their days and members, for all of the region.
 pub fn compare_day(base: Celsius, part: Part?, are_complete: Bool, cities: [CityDay]) -> Outcome {
   require cities.size <= max_cities
   claim if result is :compared(day) { part == day.part and (are_complete or day.part is :revised) }
 
-  claim match result {
-    :compared(day) => omission(part, are_complete, cities) is none
-      and has_right_figures(day, base, are_complete, cities)
-    :left_out(reason) => omission(part, are_complete, cities) == reason
-  }
+  claim is_right(result, base, part, are_complete, cities)
 
   // A day that both runs cover is compared as soon as they have one temperature in common.
   claim if part is some(:revised) and not are_complete {
