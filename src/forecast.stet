@@ -8,24 +8,36 @@ import ./state { State }
 
 pub data Forecast { model: Text, issued: Moment, run: Run }
 
+pub spec fn Forecast.is_stored(self, state: State) -> Bool {
+  state.runs.row((@model, @issued)) == some(@run)
+}
+
 // Finds the run that was issued at that time, or else the model's latest.
 pub fn find(state: State, model: Str, issued: Moment?) -> Forecast {
-  if issued is some(at) {
-    run = state.runs.get((model, at)) else fail error.not_found("no such run")
-    return Forecast { model, issued: at, run }
+  claim if succeeds { result.model == model and result.is_stored(state) }
+  claim if issued is some(at) {
+    if state.runs.row((model, at)) is none { fails } else { succeeds and result.issued == at }
   }
 
-  [((_, at), run)] = state.runs.all().under(model).reversed().limit(1).to_list()
-    else fail error.not_found("the model has no runs")
+  at = issued else latest_issue(state, model)
+  run = state.runs.get((model, at)) else fail error.not_found("no such run")
   Forecast { model, issued: at, run }
+}
+
+fn latest_issue(state: State, model: Str) -> Moment {
+  [(_, issued)] = state.runs.all().under(model).reversed().limit(1).keys()
+    else fail error.not_found("the model has no runs")
+  issued
 }
 
 // Finds the run that the model issued just before this one.
 pub fn Forecast.previous(self, state: State) -> Forecast {
+  claim if succeeds { result.model == @model and result.is_stored(state) }
+
   earlier_runs = state.runs.all().under(@model).before((@model, @issued))
-  [((_, issued), run)] = earlier_runs.reversed().limit(1).to_list()
+  [(_, issued)] = earlier_runs.reversed().limit(1).keys()
     else fail error.not_found("the model has no earlier run")
-  Forecast { model: @model, issued, run }
+  find(state, @model, issued)
 }
 
 pub spec fn Forecast.stored(self, state: State, day: Date, city: Str) -> Ensemble {
@@ -48,9 +60,7 @@ pub data Progress {
 }
 
 // Whether this is one of the store's runs, as it was declared, in a store that has kept its rules.
-pub spec fn Forecast.is_from(self, state: State) -> Bool {
-  state.is_valid() and state.runs.row((@model, @issued)) == some(@run)
-}
+pub spec fn Forecast.is_from(self, state: State) -> Bool { state.is_valid() and @is_stored(state) }
 
 spec fn Forecast.has_all_members(self, state: State, day: Date, city: Text) -> Bool {
   every member in 0..@run.members {
