@@ -3,6 +3,7 @@ import json { Json }
 import time { Date }
 import ./comparison { CityDay, Comparison, Omission, Outcome, Part }
 import ./degree_days { Daily, DegreeDays }
+import ./ensemble
 import ./forecast { Forecast, Progress }
 import ./region { Region }
 import ./run { Run }
@@ -91,6 +92,56 @@ spec fn is_outcome_on(
   )
 }
 
+spec fn awaits_observation(
+  day: Date,
+  state: State,
+  region: Region,
+  earlier: Run,
+  later: Run,
+) -> Bool {
+  earlier.first_day <= day <= earlier.last_day
+    and day < later.first_day
+    and any city in region.cities { state.observations.row((day, city.name)) is none }
+}
+
+spec fn falls_short(outcome: Outcome, region: Region) -> Bool {
+  match outcome {
+    :compared(day) => day.population < region.cities.sum(city => city.population)
+    :left_out(reason) => reason is :awaiting_observations
+  }
+}
+
+// Between complete runs, only a missing observation keeps a city out of a day.
+proof fn only_observations_fall_short(
+  outcome: Outcome,
+  day: Date,
+  state: State,
+  region: Region,
+  earlier: Forecast,
+  later: Forecast,
+) {
+  require later.is_complete(state, region)
+  require is_outcome_on(outcome, day, true, state, region, earlier, later)
+
+  claim falls_short(outcome, region)
+    == awaits_observation(day, state, region, earlier.run, later.run)
+
+  spec cities = stored_on(day, state, region, earlier, later)
+  spec part = comparison.part_of(day, earlier.run, later.run)
+  prove cities.sum(city => city.population) == region.cities.sum(city => city.population)
+  prove (any city in cities { city.observed is none })
+    == any city in region.cities { state.observations.row((day, city.name)) is none }
+  if later.run.first_day <= day <= later.run.last_day {
+    prove every city in region.cities {
+      ensemble.has_member(later.stored(state, day, city.name), 0)
+    }
+
+    prove every city in cities { ensemble.has_member(city.later, 0) }
+  }
+
+  comparison.who_is_compared(outcome, region.base, part, cities)
+}
+
 pub fn report(state: State, region: Region, earlier: Forecast, later: Forecast) -> Change {
   claim add_up_to(result.days, result.totals)
   claim every day in result.days { day.change == day.after - day.before }
@@ -142,6 +193,13 @@ pub fn report(state: State, region: Region, earlier: Forecast, later: Forecast) 
     result.totals.change == 0
   }
 
+  // A change is called final just if nothing that it needs is still to come.
+  claim if are_stored and called_complete {
+    result.provisional == any day: Date {
+      awaits_observation(day, state, region, earlier.run, later.run)
+    }
+  }
+
   from = earlier.progress(state, region)
   to = later.progress(state, region)
   are_complete = from.complete and to.complete
@@ -174,6 +232,12 @@ pub fn report(state: State, region: Region, earlier: Forecast, later: Forecast) 
       every it in days { it.before == it.after }
     }
 
+    invariant if are_complete and are_stored {
+      (days.any(it => it.population < region.cities.sum(city => city.population))
+          or left_out.any(it => it.reason is :awaiting_observations))
+        == dates[..at].any(date => awaits_observation(date, state, region, earlier.run, later.run))
+    }
+
     cities = region.cities.map(city => CityDay {
       population: city.population,
       earlier: earlier.ensemble(state, day, city.name),
@@ -182,12 +246,19 @@ pub fn report(state: State, region: Region, earlier: Forecast, later: Forecast) 
     })
 
     prove cities == stored_on(day, state, region, earlier, later)
-    match comparison.compare_day(
+    outcome = comparison.compare_day(
       region.base,
       comparison.part_of(day, earlier.run, later.run),
       are_complete,
       cities,
-    ) {
+    )
+    prove if are_complete and are_stored {
+      falls_short(outcome, region) == awaits_observation(day, state, region, earlier.run, later.run)
+    } by {
+      only_observations_fall_short(outcome, day, state, region, earlier, later)
+    }
+
+    match outcome {
       :compared(found) => {
         Comparison { part, population, before, after } = found
         days.push(DayChange { day, part, population, before, after, change: after - before })

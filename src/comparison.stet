@@ -260,3 +260,29 @@ pub proof fn only_what_is_shared_counts(
     degree_days.demand_is_unique(a.after, b.after, base, counted_after(:revised, false, others))
   }
 }
+
+// Between complete runs, a day is compared on every city, except those yet to be observed.
+pub proof fn who_is_compared(outcome: Outcome, base: Celsius, part: Part?, cities: [CityDay]) {
+  require is_right(outcome, base, part, true, cities)
+  require if part is some(:revised | :newly_covered) {
+    every city in cities { ensemble.has_member(city.later, 0) }
+  }
+
+  claim if outcome is :compared(day) {
+    (day.population < cities.sum(city => city.population))
+      == (day.part is :observed and any city in cities { city.observed is none })
+  }
+
+  if outcome is :compared(day) {
+    spec counted = counted_after(day.part, true, cities)
+    prove counted.sum(city => city.population) == cities.sum(city => city.population)
+    prove every city in counted { city.population >= 1 }
+    if day.part is not :observed {
+      prove every city in cities { not ensemble.arrived(city.later).is_empty() }
+    }
+
+    prove (any city in counted { city.temperatures.is_empty() })
+      == (day.part is :observed and any city in cities { city.observed is none })
+    degree_days.missing_city_shows(counted)
+  }
+}
