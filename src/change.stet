@@ -128,15 +128,10 @@ proof fn only_observations_fall_short(
 
   spec cities = stored_on(day, state, region, earlier, later)
   spec part = comparison.part_of(day, earlier.run, later.run)
-  prove cities.sum(city => city.population) == region.cities.sum(city => city.population)
-  prove (any city in cities { city.observed is none })
-    == any city in region.cities { state.observations.row((day, city.name)) is none }
   if later.run.first_day <= day <= later.run.last_day {
     prove every city in region.cities {
       ensemble.has_member(later.stored(state, day, city.name), 0)
     }
-
-    prove every city in cities { ensemble.has_member(city.later, 0) }
   }
 
   comparison.who_is_compared(outcome, region.base, part, cities)

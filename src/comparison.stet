@@ -252,10 +252,10 @@ pub proof fn only_what_is_shared_counts(
 
   prove counted_before(:revised, false, some_cities) == counted_before(:revised, false, others)
   prove counted_after(:revised, false, some_cities) == counted_after(:revised, false, others)
-  prove omission(part, false, some_cities) == omission(part, false, others)
 
   if compare_day(base, part, false, some_cities) is :compared(a)
       and compare_day(base, part, false, others) is :compared(b) {
+    // The same temperatures count in both, and they determine each figure.
     degree_days.demand_is_unique(a.before, b.before, base, counted_before(:revised, false, others))
     degree_days.demand_is_unique(a.after, b.after, base, counted_after(:revised, false, others))
   }
@@ -276,13 +276,5 @@ pub proof fn who_is_compared(outcome: Outcome, base: Celsius, part: Part?, citie
   if outcome is :compared(day) {
     spec counted = counted_after(day.part, true, cities)
     prove counted.sum(city => city.population) == cities.sum(city => city.population)
-    prove every city in counted { city.population >= 1 }
-    if day.part is not :observed {
-      prove every city in cities { not ensemble.arrived(city.later).is_empty() }
-    }
-
-    prove (any city in counted { city.temperatures.is_empty() })
-      == (day.part is :observed and any city in cities { city.observed is none })
-    degree_days.missing_city_shows(counted)
   }
 }

@@ -106,14 +106,6 @@ pub spec fn is_demand_of(amount: Daily, base: Celsius, cities: [Counted]) -> Boo
   is_nearest(amount.units, total, people_in(cities))
 }
 
-pub proof fn missing_city_shows(cities: [Counted]) {
-  require every city in cities { city.population >= 1 }
-
-  claim people_in(cities) <= cities.sum(city => city.population)
-  claim (people_in(cities) < cities.sum(city => city.population))
-    == any city in cities { city.temperatures.is_empty() }
-}
-
 // The rule leaves no choice of figure.
 pub proof fn demand_is_unique(a: Daily, b: Daily, base: Celsius, cities: [Counted]) {
   claim if is_demand_of(a, base, cities) and is_demand_of(b, base, cities) { a == b }

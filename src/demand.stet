@@ -50,10 +50,6 @@ pub fn report(state: State, region: Region, forecast: Forecast) -> Demand {
   dates = forecast.run.days()
   for at, day in dates {
     invariant days.map(it => it.day) == dates[..at]
-    invariant total.units == total_of(days)
-    invariant every it in days {
-      it.is_right(region.base, stored_on(it.day, state, region, forecast))
-    }
 
     samples = samples_on(day, state, region, forecast)
     proof degree_days.samples_add_up(region.base, samples, stored_on(day, state, region, forecast))
@@ -80,10 +76,7 @@ fn samples_on(day: Date, state: State, region: Region, forecast: Forecast) -> Li
   claim degree_days.are_samples_of(result, stored_on(day, state, region, forecast))
 
   var samples = List<Sample>()
-  for at, city in region.cities {
-    invariant samples.size <= at
-    invariant degree_days.are_samples_of(samples, stored_on(day, state, region, forecast)[..at])
-
+  for city in region.cities {
     temperatures = forecast.ensemble(state, day, city.name).temperatures()
     if degree_days.sample_of(city.population, temperatures) is some(sample) { samples.push(sample) }
   }

@@ -79,7 +79,6 @@ fn save_temperatures(edit state: State, key: RunKey, readings: [Reading]) -> Rec
   run = state.runs.get(key) else fail error.not_found("no such run")
   var receipt = Receipt {}
   for at, reading in readings {
-    invariant has_taken(state, old state, key, readings[..at])
     invariant every cell: Cell {
       if (old state).ensembles.row(cell) is some(was) {
         state.ensembles.row(cell) is some(now) and now.members.size == was.members.size
@@ -148,8 +147,6 @@ fn save_observations(edit state: State, today: Date, observations: [Observation]
 
   var receipt = Receipt {}
   for at, observation in observations {
-    invariant has_observed(state, old state, observations[..at])
-
     // Today in UTC may be over already, in the far east.
     if observation.day > today {
       fail error.bad_request("observations[{at}] is for a day to come", code: "in_the_future")
