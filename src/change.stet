@@ -1,4 +1,6 @@
 // Explains how a region's heating demand changed from one run to a later one.
+part change_rules
+
 import json { Json }
 import time { Date }
 import ./comparison { CityDay, Comparison, Omission, Outcome, Part }
@@ -29,112 +31,6 @@ pub data Change is Json {
   totals: Totals,
   days: List<DayChange>,
   left_out: List<LeftOut>,
-}
-
-spec fn moved_in(part: Part, days: [DayChange]) -> Int {
-  days.sum(day => if day.part == part { day.change.units } else { 0 })
-}
-
-// Whether an analyst who adds up the days of the reply gets its totals.
-spec fn add_up_to(days: [DayChange], sums: Totals) -> Bool {
-  sums.before.units == days.sum(day => day.before.units)
-    and sums.after.units == days.sum(day => day.after.units)
-    and sums.change.units == days.sum(day => day.change.units)
-    and sums.parts.revised.units == moved_in(:revised, days)
-    and sums.parts.newly_covered.units == moved_in(:newly_covered, days)
-    and sums.parts.observed.units == moved_in(:observed, days)
-}
-
-spec fn times_listed(day: Date, days: [DayChange], left_out: [LeftOut]) -> Int {
-  days.count(it => it.day == day) + left_out.count(it => it.day == day)
-}
-
-spec fn is_in_either(day: Date, earlier: Run, later: Run) -> Bool {
-  earlier.first_day <= day <= earlier.last_day or later.first_day <= day <= later.last_day
-}
-
-// What the store has for each of the region's cities on that day.
-spec fn stored_on(
-  day: Date,
-  state: State,
-  region: Region,
-  earlier: Forecast,
-  later: Forecast,
-) -> [CityDay] {
-  region.cities.map(city => CityDay {
-    population: city.population,
-    earlier: earlier.stored(state, day, city.name),
-    later: later.stored(state, day, city.name),
-    observed: state.observations.row((day, city.name)),
-  })
-}
-
-spec fn DayChange.comparison(self) -> Comparison {
-  Comparison { part: @part, population: @population, before: @before, after: @after }
-}
-
-// Whether this is what the rules make of the store's rows for that day.
-spec fn is_outcome_on(
-  outcome: Outcome,
-  day: Date,
-  are_complete: Bool,
-  state: State,
-  region: Region,
-  earlier: Forecast,
-  later: Forecast,
-) -> Bool {
-  comparison.is_right(
-    outcome,
-    region.base,
-    comparison.part_of(day, earlier.run, later.run),
-    are_complete,
-    stored_on(day, state, region, earlier, later),
-  )
-}
-
-spec fn awaits_observation(
-  day: Date,
-  state: State,
-  region: Region,
-  earlier: Run,
-  later: Run,
-) -> Bool {
-  earlier.first_day <= day <= earlier.last_day
-    and day < later.first_day
-    and any city in region.cities { state.observations.row((day, city.name)) is none }
-}
-
-spec fn falls_short(outcome: Outcome, region: Region) -> Bool {
-  match outcome {
-    :compared(day) => day.population < region.cities.sum(city => city.population)
-    :left_out(reason) => reason is :awaiting_observations
-  }
-}
-
-// Between complete runs, only a missing observation keeps a city out of a day.
-proof fn only_observations_fall_short(
-  outcome: Outcome,
-  day: Date,
-  state: State,
-  region: Region,
-  earlier: Forecast,
-  later: Forecast,
-) {
-  require later.is_complete(state, region)
-  require is_outcome_on(outcome, day, true, state, region, earlier, later)
-
-  claim falls_short(outcome, region)
-    == awaits_observation(day, state, region, earlier.run, later.run)
-
-  spec cities = stored_on(day, state, region, earlier, later)
-  spec part = comparison.part_of(day, earlier.run, later.run)
-  if later.run.first_day <= day <= later.run.last_day {
-    prove every city in region.cities {
-      ensemble.has_member(later.stored(state, day, city.name), 0)
-    }
-  }
-
-  comparison.who_is_compared(outcome, region.base, part, cities)
 }
 
 pub fn report(state: State, region: Region, earlier: Forecast, later: Forecast) -> Change {
@@ -203,7 +99,6 @@ pub fn report(state: State, region: Region, earlier: Forecast, later: Forecast) 
   dates = days_of_either(earlier, later)
   for at, day in dates {
     invariant comparisons == days.map(it => it.comparison())
-
     invariant every listed in days { listed.change == listed.after - listed.before }
     invariant every date: Date {
       times_listed(date, days, left_out) == dates[..at].count(it => it == date)
@@ -233,27 +128,7 @@ pub fn report(state: State, region: Region, earlier: Forecast, later: Forecast) 
         == dates[..at].any(date => awaits_observation(date, state, region, earlier.run, later.run))
     }
 
-    cities = region.cities.map(city => CityDay {
-      population: city.population,
-      earlier: earlier.ensemble(state, day, city.name),
-      later: later.ensemble(state, day, city.name),
-      observed: state.observations.get((day, city.name)),
-    })
-
-    prove cities == stored_on(day, state, region, earlier, later)
-    outcome = comparison.compare_day(
-      region.base,
-      comparison.part_of(day, earlier.run, later.run),
-      are_complete,
-      cities,
-    )
-    prove if are_complete and are_stored {
-      falls_short(outcome, region) == awaits_observation(day, state, region, earlier.run, later.run)
-    } by {
-      only_observations_fall_short(outcome, day, state, region, earlier, later)
-    }
-
-    match outcome {
+    match compare_on(day, are_complete, state, region, earlier, later) {
       :compared(found) => {
         Comparison { part, population, before, after } = found
         days.push(DayChange { day, part, population, before, after, change: after - before })
@@ -269,6 +144,39 @@ pub fn report(state: State, region: Region, earlier: Forecast, later: Forecast) 
     or left_out.any(day => day.reason is :awaiting_observations)
 
   Change { from, to, provisional, population, totals: totals.of(comparisons), days, left_out }
+}
+
+fn compare_on(
+  day: Date,
+  are_complete: Bool,
+  state: State,
+  region: Region,
+  earlier: Forecast,
+  later: Forecast,
+) -> Outcome {
+  claim is_outcome_on(result, day, are_complete, state, region, earlier, later)
+  claim if not are_complete
+      and result is :compared(found)
+      and comparison.runs_agree(stored_on(day, state, region, earlier, later)) {
+    found.before == found.after
+  }
+
+  claim if are_complete and later.is_complete(state, region) {
+    falls_short(result, region) == awaits_observation(day, state, region, earlier.run, later.run)
+  } by {
+    only_observations_fall_short(result, day, state, region, earlier, later)
+  }
+
+  cities = region.cities.map(city => CityDay {
+    population: city.population,
+    earlier: earlier.ensemble(state, day, city.name),
+    later: later.ensemble(state, day, city.name),
+    observed: state.observations.get((day, city.name)),
+  })
+
+  prove cities == stored_on(day, state, region, earlier, later)
+  part = comparison.part_of(day, earlier.run, later.run)
+  comparison.compare_day(region.base, part, are_complete, cities)
 }
 
 fn days_of_either(earlier: Forecast, later: Forecast) -> List<Date> {
