@@ -686,3 +686,60 @@ test "an analyst who reads while a piece is posted sees all of it or none" {
     expect seen == (0, "0.0000") or seen == (2, "2.0000")
   })
 }
+
+test "another model's runs, issued at the same times, neither show in a report nor go with a run" {
+  with_server(() => {
+    _ = feed().put("/regions/north", north)
+    post_a_revision()
+    original = change_in_north().body
+    piece = "\{\"temperatures\":[{reading("oslo", 2, 0, -30)}]}"
+    paths = [1, 2, 3].map(issued => run_path(issued).replace("gefs", "gefs-ext"))
+    for path in paths[..2] {
+      expect feed().put(path, run_body(date(2), date(2), 1)).status() == 201
+      expect feed().post("{path}/temperatures", piece).int_at("added") == 1
+    }
+
+    expect feed().put(paths[2], run_body(date(3), date(3), 1)).status() == 201
+    expect change_in_north().body == original
+    expect feed().delete(paths[0]).status() == 204
+    expect change_in_north().body == original
+    expect feed().delete(run_path(2)).status() == 204
+    expect feed().post("{paths[1]}/temperatures", piece).int_at("unchanged") == 1
+  })
+}
+
+test "a piece that's posted while its run is removed doesn't turn up in the next one" {
+  with_server(() => {
+    _ = declare(1, 1, 1)
+    piece = [reading("oslo", 1, 0, 5)]
+    replies = simulate(only: [], () => tasks.map_index(2, task => if task == 0 {
+      post(1, piece)
+    } else {
+      feed().delete(run_path(1))
+    }))
+
+    expect replies[0].status() is 200 | 404 and replies[1].status() == 204
+    expect declare(1, 1, 1) == 201 and post(1, piece).int_at("added") == 1
+  })
+}
+
+test "a value at a limit is taken, and one just past it is refused" {
+  with_server(() => {
+    // A scene begins just after 09:00 on 2027-03-01.
+    run = run_body("2027-03-02", "2027-03-02", 1)
+    expect feed().put(path_of("2027-03-02T09:00:00Z"), run).status() == 201
+    expect feed().put(path_of("2027-03-02T09:05:00Z"), run).status() == 400
+
+    _ = declare(1, 1, 1)
+    for (celsius, status) in [("100", 200), ("-100", 200), ("100.01", 400), ("-100.01", 400)] {
+      expect post(1, [reading("oslo", 1, 0, 5).replace("5.00", celsius)]).status() == status
+      expect observe([observation("oslo", date(1), 5).replace("5.00", celsius)]).status() == status
+    }
+
+    cities = List.filled_by(501, at => "\{\"name\":\"city-{at}\",\"population\":1}")
+    for (count, status) in [(501, 400), (500, 201)] {
+      body = "\{\"base\":18,\"cities\":[{cities[..count].join(",")}]}"
+      expect feed().put("/regions/north", body).status() == status
+    }
+  })
+}

@@ -39,6 +39,9 @@ test "a temperature is for one of its run's days and members" {
   expect allows(state => put_members(edit state, 1, [5, 6]))
   expect not allows(state => put_members(edit state, 2, [5, 6]))
   expect not allows(state => put_members(edit state, 1, [5, 6, 7]))
+  expect not allows(state => {
+    state.ensembles.put(("icon", issued, day(1), "oslo"), Ensemble { members: [5, 6] })
+  })
 }
 
 test "a temperature is kept for as long as its run" {

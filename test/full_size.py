@@ -105,6 +105,17 @@ def check():
     assert demand["total"] == 9 * DAYS, demand["total"]
 
 
+def observe_the_largest_piece():
+    piece = [{"city": f"{n:064}", "day": day(-1), "celsius": -99.99} for n in range(PIECE_SIZE + 1)]
+    try:
+        call("POST", "/observations", {"observations": piece})
+        sys.exit("a piece of too many observations was taken")
+    except urllib.error.HTTPError as refusal:
+        assert refusal.code == 400, refusal.code
+
+    assert call("POST", "/observations", {"observations": piece[1:]})["added"] == PIECE_SIZE
+
+
 def fill_to_the_limit_and_remove():
     def post(places):
         piece = [{"city": f"c{n}", "day": day(1), "member": 0, "celsius": 5} for n in places]
@@ -132,6 +143,7 @@ try:
     server = start()
     timed("restarting", lambda: wait_until_up(server))
     check()
+    observe_the_largest_piece()
     fill_to_the_limit_and_remove()
 finally:
     server.kill()
