@@ -10,6 +10,8 @@
 - **What stands in for a missing city?** Nothing. A day is weighted over the cities that can be
   compared, and the reply gives their population beside the region's. Early in a run, a small town
   can therefore speak for the whole region.
+- **How far ahead may a run begin?** Any distance. So a run whose days have a mistyped year is
+  accepted, and is its model's latest until it's deleted or another is issued.
 - **Which units?** Temperatures are daily means in degrees Celsius, and so are the bases.
 - **Who may call it?** The spec names feeds and analysts, so there are tokens that write and tokens
   that only read.
@@ -36,6 +38,7 @@
 - An incomplete run's demand has no total.
 - Posting another value for a temperature or an observation corrects it. The last to arrive wins,
   even within one piece, so order matters for corrections alone.
+- An observation can't be removed, and stays when a run is deleted.
 - Redefining a region changes its reports on old runs too. Both runs always use the same definition.
 - The latest run is the last one issued, and not the last to arrive.
 - To change a run's days or members, delete it and post it again.
