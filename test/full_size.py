@@ -4,33 +4,18 @@
 The arguments are the numbers of cities, days and members. The defaults are the largest region and
 the longest run, with few members.
 """
-import datetime
 import itertools
 import json
-import os
-import subprocess
 import sys
 import time
 import urllib.error
-import urllib.request
 from concurrent.futures import ThreadPoolExecutor
-from decimal import Decimal
+
+from built_server import call, day, run_path, start, wait_until_up
 
 CITIES, DAYS, MEMBERS = map(int, sys.argv[1:] or (500, 100, 3))
 PIECE_SIZE = 10_000
-TOKEN = "feed-token-0123456789"
 NAMES = [f"{number:064}" for number in range(CITIES)]
-
-
-def call(method, path, body=None):
-    request = urllib.request.Request(
-        os.environ["URL"] + path,
-        data=None if body is None else json.dumps(body).encode(),
-        headers={"authorization": f"Bearer {TOKEN}", "content-type": "application/json"},
-        method=method,
-    )
-    with urllib.request.urlopen(request, timeout=60) as reply:
-        return json.loads(reply.read() or "null", parse_float=Decimal)
 
 
 def timed(label, action):
@@ -38,28 +23,6 @@ def timed(label, action):
     result = action()
     print(f"{label}: {time.monotonic() - began:.2f} s", flush=True)
     return result
-
-
-def start():
-    tokens = {"WRITER_TOKENS": f"feed:{TOKEN}", "READER_TOKENS": "analyst:analyst-token-0123456789"}
-    return subprocess.Popen([os.environ["PROGRAM"]], env=os.environ | tokens)
-
-
-def wait_until_up(server):
-    while server.poll() is None:
-        try:
-            return urllib.request.urlopen(os.environ["URL"] + "/healthz", timeout=60).close()
-        except OSError:
-            time.sleep(0.1)
-    sys.exit("the server didn't start")
-
-
-def day(number):
-    return str(datetime.date(2026, 1, 1) + datetime.timedelta(number))
-
-
-def run_path(first_day):
-    return f"/models/gefs/runs/{day(first_day)}T00:00:00Z"
 
 
 def post_run(first_day, cells, celsius):
