@@ -1,0 +1,77 @@
+#!/usr/bin/env python3
+"""Feeds the built program until its memory is full, and checks that deleting a run makes room.
+
+The runs have the largest ensembles and the longest names, since those take the most to remove.
+"""
+import itertools
+import time
+import urllib.error
+
+from built_server import call, day, run_path, start, wait_until_up
+
+MEMORY = "64M"
+CITY_DAYS_IN_RUN = 50_000
+
+
+def has_room_for(method, path, body):
+    try:
+        call(method, path, body)
+    except urllib.error.HTTPError as refusal:
+        assert refusal.code == 507, refusal.read()
+        return False
+    return True
+
+
+def declare(run):
+    shape = {"first_day": day(run), "last_day": day(run), "members": 200}
+    return has_room_for("PUT", run_path(run), shape)
+
+
+def post(run, cities):
+    piece = [{"city": f"{n:064}", "day": day(run), "member": 0, "celsius": 5} for n in cities]
+    return has_room_for("POST", run_path(run) + "/temperatures", {"temperatures": piece})
+
+
+def fill(first_run):
+    """Posts runs until even the smallest piece is refused, and returns the last one's number."""
+    size = 200
+    for run in itertools.count(first_run):
+        if not declare(run):
+            return run
+        posted = 0
+        while posted < CITY_DAYS_IN_RUN:
+            if post(run, range(posted, posted + size)):
+                posted += size
+            elif size > 1:
+                size //= 2
+            else:
+                return run
+
+
+def delete_and_replace(old_run, new_run):
+    call("DELETE", run_path(old_run))
+    assert all(run["first_day"] != day(old_run) for run in call("GET", "/models/gefs/runs")["runs"])
+    deadline = time.monotonic() + 60
+    for begin in range(0, CITY_DAYS_IN_RUN // 5, 200):
+        while not (declare(new_run) and post(new_run, range(begin, begin + 200))):
+            assert time.monotonic() < deadline, "deleting a run made no room"
+            time.sleep(0.1)
+
+
+server = start(STET_MEMORY=MEMORY)
+try:
+    wait_until_up(server)
+    last_run = fill(0)
+    assert last_run >= 2, "the server had no room for two whole runs"
+    delete_and_replace(0, last_run + 1)
+
+    # It works just as well on a server that starts out full.
+    last_run = fill(last_run + 2)
+    server.kill()
+    server.wait()
+    server = start(STET_MEMORY=MEMORY)
+    wait_until_up(server)
+    delete_and_replace(1, last_run + 1)
+finally:
+    server.kill()
+    server.wait()
