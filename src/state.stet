@@ -10,6 +10,9 @@ import ./run { Run, RunKey }
 // The key of an ensemble.
 pub type Cell = (Text, Moment, Date, Text)
 
+// A change takes memory for each row that it removes, and a full server has little to spare.
+pub const max_removed_at_once = 200
+
 pub type State {
   pub regions: store.Table<Text, Region> = store.Table(),  // by name
   pub runs: store.Table<RunKey, Run> = store.Table(),
@@ -83,6 +86,10 @@ pub State is saved_state.Stored {
     keeps_observations =
       tx.keeps_rule("an observation may be corrected, but is never removed", none_removed)
     proved require keeps_observations
+
+    is_small = before.ensembles.size() - ensembles.size() <= max_removed_at_once
+    keeps_small = tx.keeps_rule("a change removes no more than a full server can", is_small)
+    proved require keeps_small
 
     // That a temperature fits its run can only be proved if the stored ones do.
     if not tx.skips_proof {

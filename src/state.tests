@@ -62,3 +62,19 @@ test "an observation may be corrected, but is never removed" {
     state.observations.clear()
   })
 }
+
+test "a change removes no more than a full server can" {
+  for (cities, is_allowed) in [(200, true), (201, false)] {
+    var before = State {}, tx = saved_state.fake_tx("", issued)
+    before.runs.insert(("gefs", issued), Run { first_day: day(1), last_day: day(1), members: 1 })
+    for city in 0..cities {
+      before.ensembles.put(("gefs", issued, day(1), "city-{city}"), Ensemble { members: [5] })
+    }
+
+    var after = copy before
+    after.runs.clear()
+    after.ensembles.clear()
+    saved_state.run_rules(before, after, edit tx)
+    expect (tx.broken_rule is none) == is_allowed
+  }
+}
