@@ -25,6 +25,7 @@
 4. A city counts in proportion to its population.
 5. A piece that was accepted is never lost, and one that was refused leaves nothing behind. Pieces
    that don't contradict each other may come in any order, or twice, and the answer is the same.
+6. A server whose memory is full can still delete a run, and so make room.
 
 ## Other rules
 - A run is complete for a region when each of the region's cities has every declared day and member.
@@ -41,7 +42,8 @@
 - An observation can't be removed, and stays when a run is deleted.
 - Redefining a region changes its reports on old runs too. Both runs always use the same definition.
 - The latest run is the last one issued, and not the last to arrive.
-- To change a run's days or members, delete it and post it again.
+- To change a run's days or members, delete it and post it again. Declaring it waits until its old
+  temperatures are gone, and gets 409 `being_removed` if someone deletes it at that very moment.
 - A run can't begin before the UTC date of its issue, or be issued more than a day from now. An
   observation can't be for a date after today's in UTC.
 - A run holds at most 100,000 pairs of a city and a day.

@@ -2,15 +2,17 @@
 import error
 import json { Json }
 import time { Date }
-import server/http { Request, Response, Staff }
+import server/http { Request, Response }
 import server/verbs { Verbs }
 import ./ensemble { Ensemble }
 import ./region { Celsius, Name }
 import ./run { RunKey }
 import ./state { database, Cell, State }
+import ./writer { Writer }
 
-// Other writers wait while a piece is saved, or a run is removed.
+// Other writers wait while a piece is saved.
 const max_piece_size = 10_000
+
 const max_city_days_in_run = 100_000
 
 pub fn add_routes(edit router: http.Router<Text>) {
@@ -36,13 +38,13 @@ type Readings = List<Reading> where it.size <= max_piece_size
 data ForecastPiece is Json { temperatures: Readings }
 
 fn post_temperatures(
-  writer: Staff<Text>,
+  writer: Writer,
   request: Request,
   model: Name,
   issued: Moment,
   piece: ForecastPiece,
 ) -> Response {
-  database.write(request, writer, (state, _) => {
+  database.write(request, writer.caller, (state, _) => {
     http.json_of(200, save_temperatures(edit state, (model, issued), piece.temperatures))
   })
 }
@@ -71,6 +73,9 @@ spec fn fits_run(state: State, key: RunKey, readings: [Reading]) -> Bool {
 // A failure may leave some of the readings in `state`, for the store to roll back.
 fn save_temperatures(edit state: State, key: RunKey, readings: [Reading]) -> Receipt {
   claim if succeeds { has_taken(state, old state, key, readings) }
+  claim every cell: Cell {
+    (cell.0, cell.1) == key or state.ensembles.row(cell) == (old state).ensembles.row(cell)
+  }
 
   // A piece is accepted if it fits a declared run, unless that leaves the run with too much.
   claim succeeds
@@ -120,8 +125,8 @@ data Observation { city: Name, day: Date, celsius: Celsius }
 type Observations = List<Observation> where it.size <= max_piece_size
 data ObservedPiece is Json { observations: Observations }
 
-fn post_observations(writer: Staff<Text>, request: Request, piece: ObservedPiece) -> Response {
-  database.write(request, writer, (state, tx) => {
+fn post_observations(writer: Writer, request: Request, piece: ObservedPiece) -> Response {
+  database.write(request, writer.caller, (state, tx) => {
     http.json_of(200, save_observations(edit state, time.date(tx.now), piece.observations))
   })
 }

@@ -13,8 +13,7 @@ import ./region_routes
 import ./report_routes
 import ./run_routes
 import ./state { database }
-
-const writer_role = 1
+import ./writer { writer_role }
 
 fn add_routes(edit router: http.Router<Text>) {
   region_routes.add_routes(edit router)
@@ -46,7 +45,7 @@ fn main() {
     fail settings.invalid("READER_TOKENS", "shares a token with WRITER_TOKENS")
   }
 
-  http_config = http.Config { max_body: 131_072, staff_role: writer_role }
+  http_config = http.Config { max_body: 131_072 }
 
   // Check the settings first, since opening the data may upgrade it, and that can't be undone.
   http_config.validate(host)

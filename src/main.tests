@@ -2,7 +2,10 @@
 import json
 import random
 import tasks
-import server/scenarios { Reply, TestClient, anonymous, as_user, kill, power_loss, start }
+import server/scenarios {
+  Reply, TestClient, anonymous, as_user, becomes_true, consistently, kill, power_loss,
+  set_disk_fault, start, stored_rows,
+}
 import ./degree_days { DegreeDays }
 import ./plain_model { Area, Shape, World }
 import ./region { Celsius }
@@ -741,5 +744,69 @@ test "a value at a limit is taken, and one just past it is refused" {
       body = "\{\"base\":18,\"cities\":[{cities[..count].join(",")}]}"
       expect feed().put("/regions/north", body).status() == status
     }
+  })
+}
+
+// A run of one day, with enough cities that it takes three batches to remove.
+fn post_a_large_run() -> List<Text> {
+  piece = List.filled_by(401, at => reading("city-{at}", 1, 0, 5))
+  expect declare(1, 1, 1) == 201 and post(1, piece).int_at("added") == 401
+  piece
+}
+
+test "a large run is gone at once, and can be declared again at once, with nothing in it" {
+  with_server(() => {
+    piece = post_a_large_run()
+    expect feed().delete(run_path(1)).status() == 204
+    expect declare(1, 2, 3) == 201 and post(1, piece).int_at("added") == 401
+
+    expect feed().delete(run_path(1)).status() == 204
+    expect analyst().get("/models/gefs/runs").int_at("runs.size") == 0
+    expect post(1, piece).status() == 404 and feed().delete(run_path(1)).status() == 404
+  })
+}
+
+test "whatever fails, a large run is kept whole or removed, and then its room is freed" {
+  with_server(() => {
+    piece = post_a_large_run()
+    expect stored_rows("ensembles").size == 401
+    first_try = simulate(() => feed().delete(run_path(1)))
+    power_loss()
+    start([])
+    if analyst().get("/models/gefs/runs").int_at("runs.size") == 1 {
+      expect first_try.end is not :status(204) and post(1, piece).int_at("unchanged") == 401
+    } else {
+      expect becomes_true(1m, () => stored_rows("ensembles").is_empty())
+    }
+  })
+}
+
+test "a large run that's declared while it's removed keeps none of its temperatures" {
+  with_server(() => {
+    piece = post_a_large_run()
+    statuses = simulate(only: [], () => tasks.map_index(3, task => if task == 0 {
+      feed().delete(run_path(1)).status()
+    } else {
+      declare(1, 1, 1)
+    }))
+
+    expect statuses[0] == 204 and statuses[1..].all(status => status is 200 | 201 | 409)
+    expect declare(1, 1, 1) == if statuses.has(201) { 200 } else { 201 }
+    expect post(1, piece).int_at("added") == 401
+    expect consistently(5s, () => post(1, piece[..1]).int_at("unchanged") == 1)
+  })
+}
+
+test "a removal that a crash cuts short is finished without another request" {
+  with_server(() => {
+    _ = post_a_large_run()
+    set_disk_fault(:slow(1s))
+    expect feed().delete(run_path(1)).status() == 204
+    expect not stored_rows("ensembles").is_empty()
+    power_loss()
+    set_disk_fault(:ok)
+    start([])
+    expect becomes_true(1m, () => stored_rows("removals").is_empty())
+    expect stored_rows("ensembles").is_empty()
   })
 }

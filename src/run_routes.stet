@@ -2,36 +2,30 @@
 import error
 import json { Json }
 import time { Date }
-import server/http { Request, Response, SignedIn, Staff }
+import server/http { Request, Response, SignedIn }
 import server/verbs { Verbs }
 import ./region { Name }
+import ./removal
 import ./run { Run }
 import ./state { database }
+import ./writer { Writer }
 
 pub fn add_routes(edit router: http.Router<Text>) {
   // allow(mass-assignment): a writer declares all of a run.
   router.write("PUT /models/:model/runs/:issued", declare)
   router.read("GET /models/:model/runs", list)
-
-  // Removing the largest run takes most of the second that a change usually gets.
-  router.with(http.Options { cpu: 5s }, group => {
-    group.write("DELETE /models/:model/runs/:issued", remove)
-  })
+  router.write("DELETE /models/:model/runs/:issued", remove)
+  router.background(() => removal.run_in_background())
 }
 
-fn declare(
-  writer: Staff<Text>,
-  request: Request,
-  model: Name,
-  issued: Moment,
-  run: Run,
-) -> Response {
+fn declare(writer: Writer, request: Request, model: Name, issued: Moment, run: Run) -> Response {
   // A day that was over when the run was issued is left to the observations.
   if run.first_day < time.date(issued) {
     fail error.bad_request("a run can't begin before the day of its issue", code: "day_is_past")
   }
 
-  database.write(request, writer, (state, tx) => {
+  removal.finish(writer, (model, issued))
+  database.write(request, writer.caller, (state, tx) => {
     // A mistyped year would otherwise stay the model's latest run. The day allows for bad clocks.
     if issued > tx.now + 24h {
       fail error.bad_request("the run's time of issue is still to come", code: "in_the_future")
@@ -43,6 +37,11 @@ fn declare(
       }
 
       return http.json_of(200, run)
+    }
+
+    // Another caller may have removed the run since `finish` returned.
+    if state.removals.has((model, issued)) {
+      fail error.conflict("the run was removed just now, so try again", code: "being_removed")
     }
 
     state.runs.insert((model, issued), run)
@@ -68,11 +67,9 @@ fn list(_: SignedIn<Text>, request: Request, model: Name, paging: Paging) -> Run
   })
 }
 
-fn remove(writer: Staff<Text>, request: Request, model: Name, issued: Moment) -> Response {
-  database.write(request, writer, (state, _) => {
-    if not state.runs.has((model, issued)) { fail error.not_found("no such run") }
-    state.runs.remove((model, issued))
-    _ = state.ensembles.remove_range(:under((model, issued)))
+fn remove(writer: Writer, request: Request, model: Name, issued: Moment) -> Response {
+  database.write(request, writer.caller, (state, tx) => {
+    removal.begin(edit state, edit tx, (model, issued))
     http.empty(204)
   })
 }

@@ -13,12 +13,20 @@ pub type Cell = (Text, Moment, Date, Text)
 // A change takes memory for each row that it removes, and a full server has little to spare.
 pub const max_removed_at_once = 200
 
+pub data RemovalIndexes { due: store.Due }
+
+pub RemovalIndexes is store.Indexes<RunKey, Moment> {
+  fn add_keys(edit self, _key: RunKey, due: Moment) { @due.add(due) }
+}
+
 pub type State {
   pub regions: store.Table<Text, Region> = store.Table(),  // by name
   pub runs: store.Table<RunKey, Run> = store.Table(),
   // by run, day and city
   pub ensembles: store.Table<(Text, Moment, Date, Text), Ensemble> = store.Table(),
   pub observations: store.Table<(Date, Text), Celsius> = store.Table(),  // by day and city
+  // The runs that were removed and still have ensembles, with when their next batch is due to go.
+  pub removals: store.Table<RunKey, Moment, store.InMemory, RemovalIndexes> = store.Table(),
 }
 
 pub State is store.Tables
@@ -29,13 +37,14 @@ pub spec fn State.temperature(self, cell: Cell, member: Int) -> Celsius? {
   try (try @ensembles.row(cell)).members.get(member)
 }
 
-// Every stored temperature is for one of the days and members of a stored run.
+// Every stored temperature is for one of the days and members of a stored run, or is being removed.
 pub spec fn State.is_valid(self) -> Bool {
   every key: Cell {
     if @ensembles.row(key) is some(ensemble) {
-      @runs.row((key.0, key.1)) is some(run)
-        and run.covers(key.2)
-        and ensemble.members.size == run.members
+      match @runs.row((key.0, key.1)) {
+        some(run) => run.covers(key.2) and ensemble.members.size == run.members
+        none => @removals.row((key.0, key.1)) is not none
+      }
     }
   }
 }
@@ -44,11 +53,11 @@ pub proof fn new_state_is_valid() { claim State {}.is_valid() }
 
 pub State is saved_state.Stored {
   fn rules(before: State, after: State, edit tx: Tx) {
-    State { regions: _, runs, ensembles, observations } = after
+    State { regions: _, runs, ensembles, observations, removals } = after
 
     shapes_kept = runs.all_changes(before.runs, (key, old_run, new_run) => {
       if new_run is none {
-        ensembles.count_under(key) == 0
+        ensembles.count_under(key) == 0 or removals.has(key)
       } else {
         old_run is none or old_run == new_run
       }
@@ -59,6 +68,19 @@ pub State is saved_state.Stored {
       shapes_kept,
     )
     proved require keeps_runs
+
+    none_abandoned = removals.all_changes(before.removals, (key, _, due) => {
+      due is not none or ensembles.count_under(key) == 0
+    })
+
+    keeps_removing = tx.keeps_rule("a removal goes on until nothing is left", none_abandoned)
+    proved require keeps_removing
+
+    begin_empty = runs.all_changes(before.runs, (key, old_run, _) => {
+      old_run is not none or before.ensembles.count_under(key) == 0
+    })
+
+    tx.guard_rule("a run never takes over the temperatures of one that was removed", begin_empty)
 
     all_fit = ensembles.all_changes(
       before.ensembles,
@@ -91,10 +113,11 @@ pub State is saved_state.Stored {
     keeps_small = tx.keeps_rule("a change removes no more than a full server can", is_small)
     proved require keeps_small
 
-    // That a temperature fits its run can only be proved if the stored ones do.
+    // The guarded rules can only be proved if the stored temperatures fit their runs.
     if not tx.skips_proof {
       proved require if before.is_valid() { after.is_valid() }
       proved require if before.is_valid() { all_fit }
+      proved require if before.is_valid() { begin_empty }
     }
   }
 }

@@ -8,15 +8,30 @@ fn day(number: Int) -> Date { Date.of(1970, 1, number) else panic("that's a date
 
 // Returns whether the rules allow a change to a run of one day and two members, one of which is in,
 // and to one observation.
-fn allows(change: fn(edit State)) -> Bool {
-  var before = State {}
-  before.runs.insert(("gefs", issued), Run { first_day: day(1), last_day: day(1), members: 2 })
-  put_members(edit before, 1, [5, none])
-  before.observations.put((day(1), "oslo"), 5)
+fn allows(change: fn(edit State)) -> Bool { allows_from(with_one_run(), change) }
+
+fn with_one_run() -> State {
+  var state = State {}
+  declare(edit state)
+  put_members(edit state, 1, [5, none])
+  state.observations.put((day(1), "oslo"), 5)
+  state
+}
+
+fn allows_from(before: State, change: fn(edit State)) -> Bool {
   var after = copy before, tx = saved_state.fake_tx("", issued)
   change(edit after)
   saved_state.run_rules(before, after, edit tx)
   tx.broken_rule is none
+}
+
+fn declare(edit state: State) {
+  state.runs.insert(("gefs", issued), Run { first_day: day(1), last_day: day(1), members: 2 })
+}
+
+fn begin_removal(edit state: State) {
+  state.runs.clear()
+  state.removals.put(("gefs", issued), issued)
 }
 
 fn put_members(edit state: State, day_number: Int, take members: List<Celsius?>) {
@@ -29,6 +44,7 @@ test "a run stays as declared, until it's removed with its temperatures" {
   })
 
   expect not allows(state => state.runs.clear())
+  expect allows(state => begin_removal(edit state))
   expect allows(state => {
     state.runs.clear()
     state.ensembles.clear()
@@ -65,16 +81,26 @@ test "an observation may be corrected, but is never removed" {
 
 test "a change removes no more than a full server can" {
   for (cities, is_allowed) in [(200, true), (201, false)] {
-    var before = State {}, tx = saved_state.fake_tx("", issued)
-    before.runs.insert(("gefs", issued), Run { first_day: day(1), last_day: day(1), members: 1 })
+    var before = State {}
+    declare(edit before)
     for city in 0..cities {
-      before.ensembles.put(("gefs", issued, day(1), "city-{city}"), Ensemble { members: [5] })
+      before.ensembles.put(("gefs", issued, day(1), "city-{city}"), Ensemble { members: [5, 6] })
     }
 
-    var after = copy before
-    after.runs.clear()
-    after.ensembles.clear()
-    saved_state.run_rules(before, after, edit tx)
-    expect (tx.broken_rule is none) == is_allowed
+    expect is_allowed == allows_from(before, state => {
+      state.runs.clear()
+      state.ensembles.clear()
+    })
   }
+}
+
+test "what a removed run leaves is neither abandoned nor taken over" {
+  var before = with_one_run()
+  begin_removal(edit before)
+  expect not allows_from(before, state => state.removals.clear())
+  expect not allows_from(before, state => declare(edit state))
+  expect allows_from(before, state => {
+    state.ensembles.clear()
+    state.removals.clear()
+  })
 }

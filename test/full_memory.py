@@ -17,7 +17,8 @@ def has_room_for(method, path, body):
     try:
         call(method, path, body)
     except urllib.error.HTTPError as refusal:
-        assert refusal.code == 507, refusal.read()
+        if refusal.code != 507:
+            raise
         return False
     return True
 
@@ -32,10 +33,10 @@ def post(run, cities):
     return has_room_for("POST", run_path(run) + "/temperatures", {"temperatures": piece})
 
 
-def fill(first_run):
+def fill():
     """Posts runs until even the smallest piece is refused, and returns the last one's number."""
     size = 200
-    for run in itertools.count(first_run):
+    for run in itertools.count():
         if not declare(run):
             return run
         posted = 0
@@ -48,30 +49,40 @@ def fill(first_run):
                 return run
 
 
+def once_there_is_room(deadline, request):
+    """Until the runtime has taken back what a removal freed, it may also answer with a 503."""
+    while True:
+        try:
+            if request():
+                return
+        except urllib.error.HTTPError as refusal:
+            assert refusal.code == 503 and b"low on memory" in refusal.read(), refusal.code
+        assert time.monotonic() < deadline, "deleting a run made no room"
+        time.sleep(0.1)
+
+
 def delete_and_replace(old_run, new_run):
     call("DELETE", run_path(old_run))
     assert all(run["first_day"] != day(old_run) for run in call("GET", "/models/gefs/runs")["runs"])
     deadline = time.monotonic() + 60
-    for begin in range(0, CITY_DAYS_IN_RUN // 5, 200):
-        while not (declare(new_run) and post(new_run, range(begin, begin + 200))):
-            assert time.monotonic() < deadline, "deleting a run made no room"
-            time.sleep(0.1)
+    once_there_is_room(deadline, lambda: declare(new_run))
+    for begin in range(0, CITY_DAYS_IN_RUN // 2, 200):
+        once_there_is_room(deadline, lambda: post(new_run, range(begin, begin + 200)))
 
 
-server = start(STET_MEMORY=MEMORY)
-try:
-    wait_until_up(server)
-    last_run = fill(0)
-    assert last_run >= 2, "the server had no room for two whole runs"
-    delete_and_replace(0, last_run + 1)
-
-    # It works just as well on a server that starts out full.
-    last_run = fill(last_run + 2)
-    server.kill()
-    server.wait()
-    server = start(STET_MEMORY=MEMORY)
-    wait_until_up(server)
-    delete_and_replace(1, last_run + 1)
-finally:
-    server.kill()
-    server.wait()
+for restarts in (False, True):
+    settings = {"STET_MEMORY": MEMORY, "DATA": "restarted" if restarts else "data"}
+    server = start(**settings)
+    try:
+        wait_until_up(server)
+        last_run = fill()
+        assert last_run >= 1, "the server had no room for a whole run"
+        if restarts:
+            server.kill()
+            server.wait()
+            server = start(**settings)
+            wait_until_up(server)
+        delete_and_replace(0, last_run + 1)
+    finally:
+        server.kill()
+        server.wait()

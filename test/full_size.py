@@ -96,6 +96,10 @@ def fill_to_the_limit_and_remove():
     timed("removing a full run", lambda: call("DELETE", run_path(1)))
     assert len(call("GET", "/models/gefs/runs")["runs"]) == 1
 
+    shape = {"first_day": day(1), "last_day": day(1), "members": 1}
+    timed("declaring it again", lambda: call("PUT", run_path(1), shape))
+    assert call("GET", "/regions/all/demand?model=gefs")["run"]["received"] == 0
+
 
 server = start()
 try:
