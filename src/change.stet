@@ -51,6 +51,8 @@ pub fn report(state: State, region: Region, earlier: Forecast, later: Forecast) 
   // Each run is called complete just if it is, and each day is compared or left out accordingly.
   spec are_stored = earlier.is_from(state) and later.is_from(state)
   spec called_complete = result.from.complete and result.to.complete
+  claim result.from == earlier.progress(state, region)
+    and result.to == later.progress(state, region)
   claim result.from.issued == earlier.issued and result.to.issued == later.issued
   claim if are_stored {
     result.from.complete == earlier.is_complete(state, region)

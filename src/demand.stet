@@ -36,6 +36,7 @@ spec fn total_of(days: [DayDemand]) -> Int {
 }
 
 pub fn report(state: State, region: Region, forecast: Forecast) -> Demand {
+  claim result.run == forecast.progress(state, region)
   claim result.days.map(it => it.day) == forecast.run.days()
   claim every it in result.days {
     it.is_right(region.base, stored_on(it.day, state, region, forecast))
