@@ -1,32 +1,11 @@
 # Notes
 
 ## Open questions about the spec
-- **Does a run that's partly in get credit for its new days?** The spec compares an incomplete run
-  only on what both runs contain, and that's taken at its word. Until both runs are complete, the
-  whole change is revised days. New days and past days are listed, and count for nothing yet.
-- **Where does a day go that drops out of the forecast with no observation?** The spec has three
-  parts, and none fits. Such a day is listed and left out of both totals, so it never shows as a
-  fall in demand. So if a model's runs alternate between 16 and 35 days, each long one adds 19 new
-  days that the next short one never takes back. The alternative is a fourth part for dropped days.
-- **What stands in for a missing city?** Nothing. A day is weighted over the cities that can be
-  compared, and the reply gives their population beside the region's. Early in a run, a small town
-  can therefore speak for the whole region: 2 °C in a town of a thousandth of the people, over 15
-  days, shows as a provisional change of 30. The alternative is to count the missing cities as
-  unchanged, which would show 0.03.
 - **How far ahead may a run begin?** Any distance. So a run whose days have a mistyped year is
   accepted, and is its model's latest until it's deleted or another is issued. One whose time of
   issue has last year's date is accepted too, and is filed as an old run, so analysts go on seeing
   the change before it. The alternative is to refuse a run that begins more than, say, 100 days
   after its issue, which would catch both, and would also refuse a seasonal forecast's later months.
-- **May today be observed before it's over?** Yes, since in the far east it may be. So a partial
-  mean that's posted early can make a change look final until it's corrected. The alternative is to
-  wait until the day has ended in UTC.
-- **Should cities that are in no region count toward a run's size limit?** They do, since a region
-  may take them in later. So a feed of 3,000 cities over 35 days gets 409 before its run is
-  complete. The alternative is a higher limit.
-- **Which units?** Temperatures are daily means in degrees Celsius, and so are the bases.
-- **Who may call it?** The spec names feeds and analysts, so there are tokens that write and tokens
-  that only read.
 
 ## Rules that must always hold
 1. The parts of a change add up exactly to the whole, and each day is in just one part.
@@ -42,6 +21,11 @@
 ## Other rules
 - A run is complete for a region when each of the region's cities has every declared day and member.
   Other cities are stored, and make no difference to its reports.
+- While either run is incomplete, only revised days count. New days and past days are listed, and
+  count for nothing yet.
+- A change has three parts and no fourth. A day that drops out of the forecast with no observation
+  is listed and left out of both totals, also where long and short runs alternate.
+- Nothing stands in for a missing city. A day is weighted over the cities that can be compared.
 - Two complete runs are each averaged over all their own members, even if one has more.
 - A day is replaced by observations if the earlier run covers it and the later run begins after it.
   While the later run covers a day, its observation is ignored, so an old revision stays a revision.
@@ -57,6 +41,8 @@
 - The latest run is the last one issued, and not the last to arrive.
 - To change a run's days or members, delete it and post it again. Declaring it waits until its old
   temperatures are gone, and gets 409 `being_removed` if someone deletes it at that very moment.
-- A run can't begin before the UTC date of its issue, or be issued more than a day from now. An
-  observation can't be for a date after today's in UTC.
-- A run holds at most 100,000 pairs of a city and a day.
+- A run can't begin before the UTC date of its issue, or be issued more than a day from now.
+- An observation can't be for a date after today's in UTC. Today may be observed before it's over.
+- A run holds at most 100,000 pairs of a city and a day. Cities in no region count toward that.
+- Temperatures and bases are in degrees Celsius.
+- There are two kinds of token: a writer's, for feeds, and a reader's, for analysts.
