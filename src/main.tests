@@ -810,3 +810,58 @@ test "a removal that a crash cuts short is finished without another request" {
     expect stored_rows("ensembles").is_empty()
   })
 }
+
+fn declare_days(issued: Str, first_day: Str, last_day: Str) -> Reply {
+  feed().put(path_of(issued), run_body(first_day, last_day, 1))
+}
+
+fn is_refused(reply: Reply, status: Int, code: Str) -> Bool {
+  reply.status() == status and reply.text_at("error") == code
+}
+
+fn is_too_far_ahead(reply: Reply) -> Bool { is_refused(reply, 400, "too_far_ahead") }
+
+test "a run with a mistyped year is refused, and the feed can then send it right" {
+  with_server(() => {
+    define("north", 18, [("oslo", 1)])
+    for (issued, celsius) in [(1, 8), (2, 7)] {
+      expect declare_days(issued_on(issued), date(3), date(3)).status() == 201
+      post_members(issued, "oslo", 3, [Celsius.units(celsius * 100)])
+    }
+
+    last_year = "2026-01-03T00:00:00Z"
+    refusal = declare_days(last_year, date(3), date(3))
+    expect is_too_far_ahead(refusal) and refusal.text_at("message").contains("300 days")
+    expect post_to(last_year, [reading("oslo", 3, 0, 2)]).status() == 404
+    expect analyst().get("/models/gefs/runs").int_at("runs.size") == 2
+
+    expect is_too_far_ahead(declare_days(issued_on(3), "2028-01-03", "2028-01-03"))
+    expect before_and_after("north") == "10.0000 11.0000"
+    expect change_in_north().json_at("provisional") == "false"
+
+    expect declare_days(issued_on(3), date(3), date(3)).status() == 201
+    post_members(3, "oslo", 3, [2])
+    expect before_and_after("north") == "11.0000 16.0000"
+    expect change_in_north().json_at("totals.parts.revised") == "5.0000"
+
+    expect is_refused(declare_days(issued_on(3), "2028-01-03", "2028-01-03"), 409, "run_differs")
+  })
+}
+
+test "a run may begin 300 days after the UTC date of its issue, and no later" {
+  with_server(() => {
+    for (issued, day_300, day_301, last_day) in [
+      ("2026-01-01T23:59:59Z", "2026-10-28", "2026-10-29", "2027-02-04"),
+      ("2026-01-01T00:00:00Z", "2026-10-28", "2026-10-29", "2026-10-30"),
+      ("2026-01-01T23:30:00-05:00", "2026-10-29", "2026-10-30", "2026-10-30"),
+      ("2026-01-02T00:30:00+01:00", "2026-10-28", "2026-10-29", "2026-10-29"),
+      ("2024-01-01T12:00:00Z", "2024-10-27", "2024-10-28", "2024-10-28"),
+      ("1969-12-31T23:59:59.999999Z", "1970-10-27", "1970-10-28", "1970-10-28"),
+      // In UTC this is the day before the first that a Date can hold.
+      ("0000-01-01T00:00:00+01:00", "0000-10-26", "0000-10-27", "0000-10-27"),
+    ] {
+      expect is_too_far_ahead(declare_days(issued, day_301, last_day))
+      expect declare_days(issued, day_300, last_day).status() == 201
+    }
+  })
+}
