@@ -2,6 +2,7 @@
 import json
 import random
 import tasks
+import time { Date }
 import server/scenarios {
   Reply, TestClient, anonymous, as_user, becomes_true, consistently, kill, power_loss,
   set_disk_fault, start, stored_rows,
@@ -863,5 +864,39 @@ test "a run may begin 300 days after the UTC date of its issue, and no later" {
       expect is_too_far_ahead(declare_days(issued, day_301, last_day))
       expect declare_days(issued, day_300, last_day).status() == 201
     }
+  })
+}
+
+// What an analyst can see of the model's runs.
+fn runs_and_reports() -> List<Text> {
+  [analyst().get("/models/gefs/runs").body, demand().body, change_in_north().body]
+}
+
+// A run that's issued in 2024 to 2026, and how many years its feed is out by.
+data Slip { day: Int, second: Int, days_ahead: Int, years: Int }
+  where 0 <= day < 1096, 0 <= second < 86_400, 0 <= days_ahead <= 300, 1 <= years <= 2000
+
+fn declare_one_day(issued_day: Date, second: Int, day: Date) -> Int {
+  declare_days("{issued_day.start_of_day() + second * 1s}", "{day}", "{day}").status()
+}
+
+fn years_on(day: Date, years: Int) -> Date {
+  day.plus_months(12 * years) else panic("it's in range")
+}
+
+test "a run with any wrong year in one place is refused, and analysts see no sign" (slip: Slip) {
+  issued_day = Date.from_day_number(19_723 + slip.day)  // from 2024-01-01
+  first_day = Date.from_day_number(issued_day.day_number() + slip.days_ahead)
+  with_server(() => {
+    _ = feed().put("/regions/north", north)
+    post_a_revision()
+    seen = runs_and_reports()
+    for years in [-slip.years, -1, 1, slip.years] {
+      expect declare_one_day(years_on(issued_day, years), slip.second, first_day) == 400
+      expect declare_one_day(issued_day, slip.second, years_on(first_day, years)) == 400
+    }
+
+    expect runs_and_reports() == seen
+    expect declare_one_day(issued_day, slip.second, first_day) == 201
   })
 }

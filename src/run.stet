@@ -22,5 +22,14 @@ pub fn Run.days(self) -> List<Date> {
   @first_day.through(@last_day)
 }
 
+// The number of days from the UTC date of the run's issue to its first day. This doesn't use
+// `time.date`, which is a day out for a time whose offset takes it back before the year 0.
+pub fn Run.days_ahead(self, issued: Moment) -> Int {
+  // Going back that many days from the first leads to the day on which the run was issued.
+  claim 0s <= issued - (@first_day.start_of_day() - result * 24h) < 24h
+
+  @first_day.day_number() - issued.ms().floor_div(86_400_000)
+}
+
 // A model's name, and the time at which it issued the run.
 pub type RunKey = (Text, Moment)

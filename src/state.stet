@@ -69,6 +69,15 @@ pub State is saved_state.Stored {
     )
     proved require keeps_runs
 
+    // A run that was stored before there was a limit stays, however far ahead it begins.
+    begin_in_time = runs.all_changes(before.runs, ((_, issued), old_run, new_run) => {
+      run = new_run else return true
+      old_run is not none or run.days_ahead(issued) <= 300
+    })
+
+    keeps_near = tx.keeps_rule("a new run begins at most 300 days after its issue", begin_in_time)
+    proved require keeps_near
+
     none_abandoned = removals.all_changes(before.removals, (key, _, due) => {
       due is not none or ensembles.count_under(key) == 0
     })

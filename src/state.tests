@@ -51,6 +51,20 @@ test "a run stays as declared, until it's removed with its temperatures" {
   })
 }
 
+test "a new run begins at most 300 days after its issue" {
+  for (days_ahead, is_allowed) in [(300, true), (301, false)] {
+    first_day = Date.from_day_number(days_ahead)
+    run = Run { first_day, last_day: first_day, members: 1 }
+    expect is_allowed == allows(state => state.runs.insert(("icon", issued), run))
+
+    // One that's already stored may be as far ahead as it likes.
+    var before = State {}
+    before.runs.insert(("icon", issued), run)
+    expect allows_from(before, state => state.runs.put(("icon", issued), run))
+    expect allows_from(before, state => state.runs.clear())
+  }
+}
+
 test "a temperature is for one of its run's days and members" {
   expect allows(state => put_members(edit state, 1, [5, 6]))
   expect not allows(state => put_members(edit state, 2, [5, 6]))
