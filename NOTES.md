@@ -1,11 +1,7 @@
 # Notes
 
 ## Open questions about the spec
-- **How far ahead may a run begin?** Any distance. So a run whose days have a mistyped year is
-  accepted, and is its model's latest until it's deleted or another is issued. One whose time of
-  issue has last year's date is accepted too, and is filed as an old run, so analysts go on seeing
-  the change before it. The alternative is to refuse a run that begins more than, say, 100 days
-  after its issue, which would catch both, and would also refuse a seasonal forecast's later months.
+None.
 
 ## Rules that must always hold
 1. The parts of a change add up exactly to the whole, and each day is in just one part.
@@ -17,6 +13,9 @@
 5. A piece that was accepted is never lost, and one that was refused leaves nothing behind. Pieces
    that don't contradict each other may come in any order, or twice, and the answer is the same.
 6. A server whose memory is full can still delete a run, and so make room.
+7. A new run is never stored if it begins more than 300 days after the UTC date of its issue, and is
+   never refused as too far ahead otherwise.
+8. A refused declaration changes no run and no report.
 
 ## Other rules
 - A run is complete for a region when each of the region's cities has every declared day and member.
@@ -42,6 +41,9 @@
 - To change a run's days or members, delete it and post it again. Declaring it waits until its old
   temperatures are gone, and gets 409 `being_removed` if someone deletes it at that very moment.
 - A run can't begin before the UTC date of its issue, or be issued more than a day from now.
+- A declaration gets `too_far_ahead` only if nothing else is wrong with it.
+- A run that's already stored stays, however far ahead it begins, and is used like any other. Once
+  it's deleted, declaring it makes a new run.
 - An observation can't be for a date after today's in UTC. Today may be observed before it's over.
 - A run holds at most 100,000 pairs of a city and a day. Cities in no region count toward that.
 - Temperatures and bases are in degrees Celsius.
