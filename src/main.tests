@@ -7,6 +7,7 @@ import server/scenarios {
   Reply, TestClient, anonymous, as_user, becomes_true, consistently, kill, power_loss,
   set_disk_fault, start, stored_rows,
 }
+import ./before_the_limit
 import ./degree_days { DegreeDays }
 import ./plain_model { Area, Shape, World }
 import ./region { Celsius }
@@ -898,5 +899,34 @@ test "a run with any wrong year in one place is refused, and analysts see no sig
 
     expect runs_and_reports() == seen
     expect declare_one_day(issued_day, slip.second, first_day) == 201
+  })
+}
+
+fn main_on_old_data() -> u8 {
+  if Env.get("OLD_DATA") == "save" {
+    before_the_limit.save_far_run() catch e { panic("the old data wasn't saved: {e}") }
+  }
+
+  main()
+}
+
+test "a run that was stored too far ahead is used like any other, until it's deleted" {
+  scenarios.run(main_on_old_data, settings: tokens + ["OLD_DATA=save"], () => {
+    start(["OLD_DATA=saved"])
+    far_day = "9999-12-30"
+    expect analyst().get("/models/gefs/runs").text_at("runs.0.first_day") == far_day
+    expect declare_days(issued_on(1), far_day, far_day).status() == 200
+    expect is_refused(declare_days(issued_on(1), far_day, "9999-12-31"), 409, "run_differs")
+
+    define("north", 18, [("oslo", 1)])
+    expect post(1, [reading("oslo", 1, 0, 2).replace(date(1), far_day)]).int_at("added") == 1
+    expect demand().json_at("total") == "16.0000"
+    _ = declare(2, 2, 1)
+    post_members(2, "oslo", 2, [8])
+    expect change_in_north().json_at("left_out")
+      == `[{"day":"9999-12-30","reason":"beyond_later_run"}]`
+
+    expect feed().delete(run_path(1)).status() == 204
+    expect is_too_far_ahead(declare_days(issued_on(1), far_day, far_day))
   })
 }
