@@ -930,3 +930,35 @@ test "a run that was stored too far ahead is used like any other, until it's del
     expect is_too_far_ahead(declare_days(issued_on(1), far_day, far_day))
   })
 }
+
+test "a run that's too far ahead and wrong in another way gets the other error" {
+  with_server(() => {
+    next_year = "2028-06-01"
+    expect is_refused(
+      declare_days("2027-03-03T00:00:00Z", next_year, next_year),
+      400,
+      "in_the_future",
+    )
+    for (last_day, members) in [("2028-12-01", 1), (next_year, 0)] {
+      reply = feed().put(run_path(1), run_body(next_year, last_day, members))
+      expect reply.status() == 400 and not is_too_far_ahead(reply)
+    }
+  })
+}
+
+test "a mistyped run that races a removal and a good declaration is never the one that's kept" {
+  with_server(() => {
+    piece = post_a_large_run()
+    replies = simulate(only: [], () => tasks.map_index(3, task => match task {
+      0 => feed().delete(run_path(1))
+      1 => declare_days(issued_on(1), "2028-01-01", "2028-01-01")
+      else => declare_days(issued_on(1), date(1), date(1))
+    }))
+
+    expect replies[0].status() == 204
+    expect (replies[1].status(), replies[1].text_at("error")) is (400, "too_far_ahead")
+      | (409, "run_differs" | "being_removed")
+    expect declare(1, 1, 1) == if replies[2].status() == 201 { 200 } else { 201 }
+    expect post(1, piece).int_at("added") == 401
+  })
+}
