@@ -16,22 +16,39 @@ None.
 7. A new run is never stored if it begins more than 300 days after the UTC date of its issue, and is
    never refused as too far ahead otherwise.
 8. A refused declaration changes no run and no report.
+9. Each step of a period begins exactly where the one before it ended, and its parts add up exactly
+   to its change. It's the same whatever `to` and `limit` are.
+10. Outside `arriving`, every figure of a period rests on the whole region. A day never loses its
+    figure at a later step.
+11. An incomplete run affects nothing in a period but `arriving` and `skipped`.
 
 ## Other rules
 - A run is complete for a region when each of the region's cities has every declared day and member.
   Other cities are stored, and make no difference to its reports.
-- While either run is incomplete, only revised days count. New days and past days are listed, and
-  count for nothing yet.
+- While either run of a change is incomplete, only revised days count. New days and past days are
+  listed, and count for nothing yet.
 - A change has three parts and no fourth. A day that drops out of the forecast with no observation
   is listed and left out of both totals, also where long and short runs alternate.
-- Nothing stands in for a missing city. A day is weighted over the cities that can be compared.
+- In a change, nothing stands in for a missing city. A day is weighted over the cities that can be
+  compared.
 - Two complete runs are each averaged over all their own members, even if one has more.
-- A day is replaced by observations if the earlier run covers it and the later run begins after it.
-  While the later run covers a day, its observation is ignored, so an old revision stays a revision.
-- A past day is compared on the cities that have been observed so far.
+- In a change, a day is replaced by observations if the earlier run covers it and the later run
+  begins after it. While the later run covers a day, its observation is ignored, so an old revision
+  stays a revision.
+- In a change, a past day is compared on the cities that have been observed so far.
 - A newly covered day counts in full, from zero.
 - A half is rounded up. A day's figure is within 0.0001 of the exact one, and sums aren't rounded.
 - An incomplete run's demand has no total.
+- In a period, as of a complete run, a day's forecast is from the latest complete run up to that one
+  that covers it, however long ago that was issued.
+- In a period, a day is past if it's before the UTC date of the run's issue. Each observed city then
+  uses its observation, and the others keep their forecast. A day with no forecast has a figure only
+  if it's past and every city is observed.
+- Every complete run makes a step, even one that moves no day of the period. A day is newly covered
+  if it gains a figure, or else revised if the run covers it, or else observed if it has just become
+  past and uses an observation. Any other day has no part, and doesn't change.
+- A period has 1 to 366 days. Its parameters are checked before its region, model and run are looked
+  up. An empty `limit` gets 400, as it does in a list of runs.
 - Posting another value for a temperature or an observation corrects it. The last to arrive wins,
   even within one piece, so order matters for corrections alone.
 - An observation can't be removed, and stays when a run is deleted.
