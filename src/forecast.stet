@@ -40,6 +40,12 @@ pub fn Forecast.previous(self, state: State) -> Forecast {
   find(state, @model, issued)
 }
 
+// Lists the model's runs from its first to this one.
+pub fn Forecast.history(self, state: State) -> List<Forecast> {
+  rows = state.runs.all().under(@model).through((@model, @issued)).to_list()
+  rows.map((((model, issued), run)) => Forecast { model, issued, run })
+}
+
 pub spec fn Forecast.stored(self, state: State, day: Date, city: Str) -> Ensemble {
   state.ensembles.row((@model, @issued, day, city)) else Ensemble {}
 }
@@ -150,4 +156,12 @@ pub fn Forecast.progress(self, state: State, region: Region) -> Progress {
     expected: expected_of_city * region.cities.size,
     incomplete_cities,
   }
+}
+
+// Says the same as `progress`, but stops at the first gap. It looks at the last day first, since
+// that's usually the last to arrive.
+pub fn Forecast.has_arrived(self, state: State, region: Region) -> Bool {
+  @run.days().reversed().all(day => {
+    region.cities.all(city => @received_on(state, day, city.name) == @run.members)
+  })
 }

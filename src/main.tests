@@ -962,3 +962,99 @@ test "a mistyped run that races a removal and a good declaration is never the on
     expect post(1, piece).int_at("added") == 401
   })
 }
+
+const first_five_days = "&first_day=2027-01-01&last_day=2027-01-05"
+
+fn period_of(first_day: Str, last_day: Str, query: Str = "") -> Reply {
+  report_on("north", "period", "&first_day={first_day}&last_day={last_day}{query}")
+}
+
+fn period(query: Str = "") -> Reply { report_on("north", "period", "{first_five_days}{query}") }
+
+// Declares a run of one member, and gives both cities that temperature on all its days.
+fn post_whole_run(
+  issued: Str,
+  first_day: Int,
+  last_day: Int,
+  celsius: Celsius,
+  model: Str = "gefs",
+) {
+  path = "/models/{model}/runs/{issued}"
+  expect feed().put(path, run_body(date(first_day), date(last_day), 1)).status() == 201
+  for day in first_day..=last_day {
+    piece = ["oslo", "bergen"].map(city => reading(city, day, 0, celsius)).join(",")
+    expect feed().post("{path}/temperatures", "\{\"temperatures\":[{piece}]}").status() == 200
+  }
+}
+
+// One field of each item of a list in the reply, with no quotes.
+fn column(reply: Reply, list: Str, field: Str) -> Text {
+  values = List.filled_by(reply.int_at("{list}.size"), at => reply.json_at("{list}.{at}.{field}"))
+  values.join(" ").replace("\"", "")
+}
+
+test "a period's day has the latest complete forecast of it, until it's past and observed" {
+  with_server(() => {
+    _ = feed().put("/regions/north", north)
+    (long, short) = (issued_on(1), issued_on(3))
+    post_whole_run(long, 1, 5, 8)
+    _ = declare(2, 5, 1)
+    for day in 2..=5 { post_members(2, "oslo", day, [-30]) }
+
+    // This run begins on January 4, but January 3 isn't past, so its observation doesn't count.
+    post_whole_run(short, 4, 4, 6)
+    _ = observe([1, 2, 3].map(day => observation("bergen", date(day), 2)))
+    _ = observe([observation("oslo", date(1), 20)])
+    reply = period()
+    expect column(reply, "days", "degree_days") == "4.0000 11.5000 10.0000 12.0000 10.0000"
+    expect column(reply, "days", "run") == "null {long} {long} {short} {long}"
+    expect column(reply, "days", "observed_population") == "4 1 0 0 0"
+    expect reply.int_at("population") == 4 and reply.json_at("total") == "47.5000"
+    expect reply.json_at("settled") == "false"
+    expect period_of(date(1), date(1)).json_at("settled") == "true"
+    expect period_of(date(1), date(6)).json_at("total") == "null"
+    expect period("&to={long}").json_at("total") == "50.0000"
+  })
+}
+
+test "a period's parameters are checked, and then its region, model and run are looked up" {
+  with_server(() => {
+    _ = feed().put("/regions/north", north)
+    expect period().status() == 404
+    _ = declare(1, 1, 1)
+    post_members(1, "oslo", 1, [8])
+    expect period().status() == 404
+    post_whole_run(issued_on(2), 2, 3, 8)
+    expect period().status() == 200 and period("&to=").body == period().body
+    for issued in [1, 3] { expect period("&to={issued_on(issued)}").status() == 404 }
+    expect period_of("2027-01-01", "2028-01-01").int_at("days.size") == 366
+    for day in ["0000-01-01", "9999-12-31"] { expect period_of(day, day).int_at("days.size") == 1 }
+
+    for region in ["north", "south", "North", "n".repeat(3900)] {
+      for days in [(date(2), date(1)), (date(1), "2028-01-02"), ("0000-01-01", "9999-12-31")] {
+        reply = report_on(region, "period", "&first_day={days.0}&last_day={days.1}")
+        expect is_refused(reply, 400, "bad_period")
+      }
+
+      for query in [
+        "&first_day={date(1)}",
+        "&last_day={date(1)}",
+        "&first_day={date(1)}&last_day=2027-02-29",
+        "{first_five_days}&to=yesterday",
+      ] {
+        expect report_on(region, "period", query).status() == 400
+      }
+
+      expect report_on(region, "period", first_five_days).status()
+        == if region == "north" { 200 } else { 404 }
+    }
+
+    for (model, status) in [("icon", 404), ("GEFS", 400), ("", 400)] {
+      expect analyst().get("/regions/north/period?model={model}{first_five_days}").status()
+        == status
+    }
+
+    path = "/regions/north/period?model=gefs{first_five_days}"
+    expect anonymous().get(path).status() == 401 and feed().get(path).status() == 200
+  })
+}

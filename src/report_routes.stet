@@ -1,10 +1,12 @@
 // The routes that analysts read. Each report is worked out from the store as it was at one moment.
 import error
+import time { Date }
 import server/http { Request, SignedIn }
 import server/verbs { Verbs }
 import ./change { Change }
 import ./demand { Demand }
 import ./forecast
+import ./period { Period }
 import ./region { Name, Region }
 import ./state { database, State }
 
@@ -13,6 +15,7 @@ pub fn add_routes(edit router: http.Router<Text>) {
   router.with(http.Options { slow: :finish }, group => {
     group.read("GET /regions/:name/demand", show_demand)
     group.read("GET /regions/:name/change", show_change)
+    group.read("GET /regions/:name/period", show_period)
   })
 }
 
@@ -45,5 +48,23 @@ fn show_change(_: SignedIn<Text>, request: Request, name: Name, wanted: WantedRu
     }
 
     change.report(state, region, earlier, later)
+  })
+}
+
+const max_days_in_period = 366
+
+data WantedPeriod is http.Query { model: Name, first_day: Date, last_day: Date, to: Moment? }
+
+// The name isn't a Name, so that one that no region could have also gets its 404 after the checks.
+fn show_period(_: SignedIn<Text>, request: Request, name: Str, wanted: WantedPeriod) -> Period {
+  if not 0 <= time.days_between(wanted.first_day, wanted.last_day) < max_days_in_period {
+    fail error.bad_request("a period must have 1 to {max_days_in_period} days", code: "bad_period")
+  }
+
+  dates = wanted.first_day.through(wanted.last_day)
+  database.read(request, state => {
+    region = find_region(state, name)
+    to = forecast.find(state, wanted.model, wanted.to)
+    period.report(state, region, to.history(state), dates)
   })
 }
