@@ -1041,6 +1041,9 @@ test "a period's parameters are checked, and then its region, model and run are 
         "&last_day={date(1)}",
         "&first_day={date(1)}&last_day=2027-02-29",
         "{first_five_days}&to=yesterday",
+        "{first_five_days}&limit=0",
+        "{first_five_days}&limit=31",
+        "{first_five_days}&limit=",
       ] {
         expect report_on(region, "period", query).status() == 400
       }
@@ -1056,5 +1059,118 @@ test "a period's parameters are checked, and then its region, model and run are 
 
     path = "/regions/north/period?model=gefs{first_five_days}"
     expect anonymous().get(path).status() == 401 and feed().get(path).status() == 200
+  })
+}
+
+// A step's total before and after, and then its revised, newly covered and observed parts.
+fn step_at(reply: Reply, at: Int) -> Text {
+  fields = ["before", "after", "parts.revised", "parts.newly_covered", "parts.observed"]
+  fields.map(field => reply.json_at("steps.{at}.totals.{field}")).join(" ")
+}
+
+test "a period is followed through a short run, late observations, a slow run and a removal" {
+  with_server(() => {
+    _ = feed().put("/regions/north", north)
+    (a, b) = (issued_on(1), issued_on(2))
+    post_whole_run(a, 1, 4, 8)
+    first = period()
+    expect first.json_at("steps")
+      == `[{"issued":"2027-01-01T00:00:00.000Z","totals":{"before":0.0000,"after":40.0000,"change":40.0000,"parts":{"revised":0.0000,"newly_covered":40.0000,"observed":0.0000}},"covered":4,"skipped":0}]`
+    expect first.json_at("days.4")
+      == `{"day":"2027-01-05","degree_days":null,"part":null,"change":0.0000,"run":null,"observed_population":0}`
+    expect first.json_at("total") == "null" and first.json_at("settled") == "false"
+
+    post_whole_run(b, 2, 3, 6)
+    short = period()
+    expect step_at(short, 1) == "40.0000 44.0000 4.0000 0.0000 0.0000"
+    expect column(short, "days", "degree_days") == "10.0000 12.0000 12.0000 10.0000 null"
+    expect column(short, "days", "run") == "{a} {b} {b} {a} null"
+    expect column(short, "days", "part") == "null revised revised null null"
+
+    _ = observe([observation("bergen", date(1), 2)])
+    expect period().json_at("days.0")
+      == `{"day":"2027-01-01","degree_days":11.5000,"part":"observed","change":1.5000,"run":"2027-01-01T00:00:00.000Z","observed_population":1}`
+    _ = observe([observation("oslo", date(1), 20)])
+    _ = observe([observation("oslo", date(2), 7), observation("bergen", date(2), 7)])
+    observed = period()
+    expect observed.json_at("days.0")
+      == `{"day":"2027-01-01","degree_days":4.0000,"part":"observed","change":-6.0000,"run":null,"observed_population":4}`
+    expect observed.json_at("days.1.degree_days") == "12.0000"
+    expect observed.json_at("steps.0") == first.json_at("steps.0")
+    expect step_at(observed, 1) == "40.0000 38.0000 4.0000 0.0000 -6.0000"
+
+    _ = declare(3, 5, 2)
+    for day in 3..=5 { post_members(3, "oslo", day, [5]) }
+    partial = period()
+    for field in ["population", "steps", "days", "total", "settled"] {
+      expect partial.json_at(field) == observed.json_at(field)
+    }
+
+    for day in 3..=5 {
+      _ = post(3, [reading("oslo", day, 1, 21)])
+      post_members(3, "bergen", day, [5, 5])
+    }
+
+    whole = period()
+    expect column(whole, "days", "degree_days") == "4.0000 11.0000 8.1250 8.1250 8.1250"
+    expect step_at(whole, 2) == "38.0000 39.3750 -5.7500 8.1250 -1.0000"
+    expect column(whole, "steps", "covered") == "4 4 5"
+    expect whole.json_at("total") == "39.3750" and whole.json_at("settled") == "false"
+    over = period_of(date(1), date(2))
+    expect over.json_at("total") == "15.0000" and over.json_at("settled") == "true"
+    expect period("&to={b}&limit=1").json_at("steps") == "[{observed.json_at("steps.1")}]"
+
+    expect feed().delete(path_of(b)).status() == 204 and declare(2, 3, 1) == 201
+    without_b = period()
+    expect column(without_b, "steps", "skipped") == "0 1"
+    expect step_at(without_b, 1) == "40.0000 39.3750 -3.7500 8.1250 -5.0000"
+    expect period("&to={b}").json_at("steps") == first.json_at("steps")
+  })
+}
+
+test "a day isn't past on the date of issue, and with no forecast it needs every observation" {
+  with_server(() => {
+    _ = feed().put("/regions/north", north)
+    post_whole_run(issued_on(1, 6), 1, 4, -30)
+    post_whole_run(issued_on(1), 1, 2, 8, model: "b")
+    post_whole_run(issued_on(1, 18), 2, 2, 9, model: "b")
+    _ = observe([observation("oslo", date(1), 20), observation("bergen", date(1), 2)])
+    _ = observe([observation("bergen", "2026-12-31", 14)])
+    path = "/regions/north/period?model=b&first_day=2026-12-31&last_day=2027-01-02"
+    waiting = analyst().get(path)
+    expect step_at(waiting, 1) == "20.0000 19.0000 -1.0000 0.0000 0.0000"
+    expect column(waiting, "days", "degree_days") == "null 10.0000 9.0000"
+    expect column(waiting, "days", "observed_population") == "0 0 0"
+    expect waiting.json_at("total") == "null"
+
+    _ = observe([observation("oslo", "2026-12-31", 14)])
+    observed = analyst().get(path)
+    expect step_at(observed, 0) == "0.0000 24.0000 0.0000 24.0000 0.0000"
+    expect observed.json_at("total") == "23.0000"
+  })
+}
+
+test "a period has its last ten steps, unless up to thirty are asked for" {
+  with_server(() => {
+    _ = feed().put("/regions/north", north)
+    for day in 1..=31 { post_whole_run(issued_on(day), day, day, 8) }
+    for (query, count) in [("", 10), ("&limit=1", 1), ("&limit=30", 30)] {
+      reply = period_of(date(1), date(31), query)
+      expect reply.int_at("steps.size") == count and reply.json_at("total") == "310.0000"
+      expect reply.json_at("steps.0.totals.before") == "{310 - 10 * count}.0000"
+    }
+  })
+}
+
+test "a period uses a run that was stored too far ahead, however many have come since" {
+  scenarios.run(main_on_old_data, settings: tokens + ["OLD_DATA=save"], () => {
+    start(["OLD_DATA=saved"])
+    _ = feed().put("/regions/north", north)
+    far_day = "9999-12-30"
+    _ = post(1, ["oslo", "bergen"].map(city => reading(city, 1, 0, 2).replace(date(1), far_day)))
+    for day in 2..=4 { post_whole_run(issued_on(day), day, day, 8) }
+    reply = period_of(far_day, far_day, "&limit=1")
+    expect step_at(reply, 0) == "16.0000 16.0000 0.0000 0.0000 0.0000"
+    expect reply.text_at("days.0.run") == issued_on(1)
   })
 }

@@ -2,18 +2,26 @@
 import error
 import json { Json }
 import time { Date }
+import ./comparison { Part }
 import ./degree_days { Daily, DegreeDays }
-import ./figure { Day }
 import ./forecast { Forecast }
 import ./region { Region }
 import ./state { State }
+import ./steps { Move, Step }
 
-// `run` is the time of issue of the forecast in use.
-pub data PeriodDay { day: Date, degree_days: Daily?, run: Moment?, observed_population: Int }
+pub data PeriodDay {
+  day: Date,
+  degree_days: Daily?,
+  part: Part?,
+  change: DegreeDays,
+  run: Moment?,  // the time of issue of the forecast in use
+  observed_population: Int,
+}
 
 pub data Period {
   population: Int,
-  days: List<PeriodDay>,
+  steps: List<Step>,
+  days: List<PeriodDay>,  // as of the last step
   total: DegreeDays?,
   settled: Bool,  // whether every day uses every city's observation
 }
@@ -22,23 +30,35 @@ pub Period is Json { writes_null = true }
 PeriodDay is Json { writes_null = true }
 
 // `runs` are the model's, from its first to the one that was asked for.
-pub fn report(state: State, region: Region, runs: [Forecast], dates: [Date]) -> Period {
-  last = runs.find_last_where(it => it.has_arrived(state, region))
-    else fail error.not_found("no run up to that one is complete")
-  days = figure.as_of(state, region, runs[..last + 1], dates).map(day => listed(day))
+pub fn report(
+  state: State,
+  region: Region,
+  runs: [Forecast],
+  dates: [Date],
+  limit: Size,
+) -> Period {
+  followed = steps.to_last_complete(state, region, runs)
+  if followed.is_empty() { fail error.not_found("no run up to that one is complete") }
+
+  trail = steps.follow(state, region, followed, dates, limit)
+  days = trail.moves.map(move => listed(move))
   population = region.population()
   Period {
     population,
+    steps: trail.steps,
     days,
     total: total_of(days),
     settled: days.all(day => day.observed_population == population),
   }
 }
 
-fn listed(day: Day) -> PeriodDay {
+fn listed(move: Move) -> PeriodDay {
+  Move { day, part, change } = move
   PeriodDay {
     day: day.date,
     degree_days: day.figure?.degree_days,
+    part,
+    change,
     run: day.figure?.forecast?.issued,
     observed_population: day.figure?.observed_population else 0,
   }

@@ -53,7 +53,15 @@ fn show_change(_: SignedIn<Text>, request: Request, name: Name, wanted: WantedRu
 
 const max_days_in_period = 366
 
-data WantedPeriod is http.Query { model: Name, first_day: Date, last_day: Date, to: Moment? }
+type StepLimit = Int where 1 <= it <= 30
+
+data WantedPeriod is http.Query {
+  model: Name,
+  first_day: Date,
+  last_day: Date,
+  to: Moment?,
+  limit: StepLimit = 10,
+}
 
 // The name isn't a Name, so that one that no region could have also gets its 404 after the checks.
 fn show_period(_: SignedIn<Text>, request: Request, name: Str, wanted: WantedPeriod) -> Period {
@@ -65,6 +73,6 @@ fn show_period(_: SignedIn<Text>, request: Request, name: Str, wanted: WantedPer
   database.read(request, state => {
     region = find_region(state, name)
     to = forecast.find(state, wanted.model, wanted.to)
-    period.report(state, region, to.history(state), dates)
+    period.report(state, region, to.history(state), dates, wanted.limit)
   })
 }
