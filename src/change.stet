@@ -148,6 +148,19 @@ pub fn report(state: State, region: Region, earlier: Forecast, later: Forecast) 
   Change { from, to, provisional, population, totals: totals.of(comparisons), days, left_out }
 }
 
+// Compares one day on just what both runs contain. Returns none if they have nothing in common.
+pub fn on_what_is_shared(
+  day: Date,
+  state: State,
+  region: Region,
+  earlier: Forecast,
+  later: Forecast,
+) -> DayChange? {
+  :compared(found) = compare_on(day, false, state, region, earlier, later) else return none
+  Comparison { part, population, before, after } = found
+  DayChange { day, part, population, before, after, change: after - before }
+}
+
 fn compare_on(
   day: Date,
   are_complete: Bool,

@@ -1079,6 +1079,7 @@ test "a period is followed through a short run, late observations, a slow run an
     expect first.json_at("days.4")
       == `{"day":"2027-01-05","degree_days":null,"part":null,"change":0.0000,"run":null,"observed_population":0}`
     expect first.json_at("total") == "null" and first.json_at("settled") == "false"
+    expect first.json_at("arriving") == "null"
 
     post_whole_run(b, 2, 3, 6)
     short = period()
@@ -1106,6 +1107,13 @@ test "a period is followed through a short run, late observations, a slow run an
       expect partial.json_at(field) == observed.json_at(field)
     }
 
+    expect partial.json_at("arriving.run") == demand().json_at("run")
+    expect (partial.int_at("arriving.run.received"), partial.int_at("arriving.run.expected"))
+      == (3, 12)
+    expect partial.json_at("arriving.change") == "4.0000"
+    expect partial.json_at("arriving.days")
+      == `[{"day":"2027-01-03","part":"revised","population":3,"before":12.0000,"after":13.0000,"change":1.0000},{"day":"2027-01-04","part":"revised","population":3,"before":10.0000,"after":13.0000,"change":3.0000}]`
+
     for day in 3..=5 {
       _ = post(3, [reading("oslo", day, 1, 21)])
       post_members(3, "bergen", day, [5, 5])
@@ -1116,6 +1124,7 @@ test "a period is followed through a short run, late observations, a slow run an
     expect step_at(whole, 2) == "38.0000 39.3750 -5.7500 8.1250 -1.0000"
     expect column(whole, "steps", "covered") == "4 4 5"
     expect whole.json_at("total") == "39.3750" and whole.json_at("settled") == "false"
+    expect whole.json_at("arriving") == "null"
     over = period_of(date(1), date(2))
     expect over.json_at("total") == "15.0000" and over.json_at("settled") == "true"
     expect period("&to={b}&limit=1").json_at("steps") == "[{observed.json_at("steps.1")}]"
@@ -1124,7 +1133,9 @@ test "a period is followed through a short run, late observations, a slow run an
     without_b = period()
     expect column(without_b, "steps", "skipped") == "0 1"
     expect step_at(without_b, 1) == "40.0000 39.3750 -3.7500 8.1250 -5.0000"
-    expect period("&to={b}").json_at("steps") == first.json_at("steps")
+    empty = period("&to={b}")
+    expect empty.json_at("steps") == first.json_at("steps")
+    expect empty.json_at("arriving.days") == "[]" and empty.json_at("arriving.change") == "0.0000"
   })
 }
 
@@ -1172,5 +1183,32 @@ test "a period uses a run that was stored too far ahead, however many have come 
     reply = period_of(far_day, far_day, "&limit=1")
     expect step_at(reply, 0) == "16.0000 16.0000 0.0000 0.0000 0.0000"
     expect reply.text_at("days.0.run") == issued_on(1)
+  })
+}
+
+test "an analyst who follows a period while feeds write sees it as it was at one moment" {
+  with_server(() => {
+    _ = feed().put("/regions/north", north)
+    post_whole_run(issued_on(1), 1, 2, 8)
+    _ = declare(2, 2, 1)
+    post_members(2, "oslo", 2, [6])
+    replies = simulate(only: [], () => tasks.map_index(3, task => match task {
+      0 => post(2, [reading("bergen", 2, 0, 2)])
+      1 => feed().delete(run_path(1))
+      else => period()
+    }))
+
+    seen = replies[2]
+    if seen.status() == 404 {
+      expect seen.text_at("message") == "no run up to that one is complete"
+    } else if seen.json_at("arriving") != "null" {
+      expect column(seen, "steps", "totals.after") == "20.0000"
+      expect seen.json_at("arriving.change") == "2.0000"
+        and seen.int_at("arriving.run.received") == 1
+    } else {
+      expect column(seen, "steps", "totals.after") is "20.0000 23.0000" | "13.0000"
+    }
+
+    expect column(period(), "steps", "totals.after") == "13.0000"
   })
 }
