@@ -9,6 +9,7 @@ import server/scenarios {
 }
 import ./before_the_limit
 import ./degree_days { DegreeDays }
+import ./period_model { Archive, Issue }
 import ./plain_model { Area, Shape, World }
 import ./region { Celsius }
 
@@ -1210,5 +1211,89 @@ test "an analyst who follows a period while feeds write sees it as it was at one
     }
 
     expect column(period(), "steps", "totals.after") == "13.0000"
+  })
+}
+
+// Posts most of what a run has, or more often all of it. What's posted again is a correction.
+fn post_at_random(edit archive: Archive, run: Issue, edit rng: random.Rng) {
+  has_gaps = rng.below(3) == 0
+  var readings = List<Text>()
+  for city in model_cities {
+    for day in run.first_day..=run.last_day {
+      for member in 0..run.members {
+        if has_gaps and rng.below(3) == 0 { continue }
+        celsius = any_celsius(edit rng)
+        readings.push(reading(city, day, member, celsius))
+        archive.cells[(run.name(), city, day, member)] = celsius.units
+      }
+    }
+  }
+
+  expect post_to(run.name(), readings).status() == 200
+}
+
+// A run may be issued before others that are stored, or take the place of one.
+fn issue_at_random(edit archive: Archive, edit rng: random.Rng) {
+  day = 2 + rng.below(6)
+  first_day = day + rng.below(3)
+  (last_day, members) = (first_day + rng.below(5), 1 + rng.below(3))
+  run = Issue { day, hour: 23 * rng.below(2), first_day, last_day, members }
+  if archive.runs.any(it => it.name() == run.name()) { remove_run(edit archive, run.name()) }
+  expect declare_run(Shape { issued: run.name(), first_day, last_day, members }) == 201
+  archive.runs.push(run)
+  archive.runs.sort_by(it => (it.day, it.hour))
+  post_at_random(edit archive, run, edit rng)
+}
+
+fn remove_run(edit archive: Archive, name: Text) {
+  expect feed().delete(path_of(name)).status() == 204
+  archive.runs.retain(it => it.name() != name)
+  archive.cells.retain((cell, _) => cell.0 != name)
+}
+
+fn observe_at_random(edit archive: Archive, edit rng: random.Rng) {
+  var observations = List<Text>()
+  for _ in 0..8 {
+    (city, day, celsius) = (model_cities[rng.below(3)], 1 + rng.below(7), any_celsius(edit rng))
+    observations.push(observation(city, date(day), celsius))
+    archive.observed[(city, day)] = celsius.units
+  }
+
+  expect observe(observations).status() == 200
+}
+
+fn redefine_at_random(edit archive: Archive, edit rng: random.Rng) {
+  area = define_at_random("north", edit rng)
+  archive.base = (area.base * 100.0).round().to_int() else panic("a base is in range")
+  archive.populations = area.populations
+}
+
+fn expect_period_as_in(archive: Archive, edit rng: random.Rng) {
+  latest = archive.runs.last() else return
+  is_named = rng.below(2) == 0
+  to = if is_named { archive.runs[rng.below(archive.runs.size)] } else { latest }
+  (first_day, size, limit) = (1 + rng.below(6), 1 + rng.below(10), 1 + rng.below(4))
+  query = "&limit={limit}" + if is_named { "&to={to.name()}" } else { "" }
+  reply = period_of(date(first_day), date(first_day + size - 1), query)
+  fields = archive.report(List.filled_by(size, at => first_day + at), to, limit)
+  expect reply.status() == if fields is none { 404 } else { 200 }
+  for (path, value) in fields else [] { expect reply.json_at(path) == value }
+}
+
+test "a period agrees with a plain model, as runs, observations and the region change" (seed: u64) {
+  var rng = random.new(seed), archive = Archive {}
+  with_server(() => {
+    redefine_at_random(edit archive, edit rng)
+    for _ in 0..16 {
+      match (rng.below(10), rng.choice(archive.runs)) {
+        (0, _) => redefine_at_random(edit archive, edit rng)
+        (1 | 2, _) => observe_at_random(edit archive, edit rng)
+        (3, some(run)) => post_at_random(edit archive, run, edit rng)
+        (4, some(run)) => remove_run(edit archive, run.name())
+        else => issue_at_random(edit archive, edit rng)
+      }
+
+      expect_period_as_in(archive, edit rng)
+    }
   })
 }
