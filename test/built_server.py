@@ -36,6 +36,14 @@ def wait_until_up(server):
     sys.exit("the server didn't start")
 
 
+def timed(label, action):
+    began = time.monotonic()
+    try:
+        return action()
+    finally:
+        print(f"{label}: {time.monotonic() - began:.2f} s", flush=True)
+
+
 def day(number):
     return str(datetime.date(2026, 1, 1) + datetime.timedelta(number))
 

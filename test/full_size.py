@@ -7,22 +7,14 @@ the longest run, with few members.
 import itertools
 import json
 import sys
-import time
 import urllib.error
 from concurrent.futures import ThreadPoolExecutor
 
-from built_server import call, day, run_path, start, wait_until_up
+from built_server import call, day, run_path, start, timed, wait_until_up
 
 CITIES, DAYS, MEMBERS = map(int, sys.argv[1:] or (500, 100, 3))
 PIECE_SIZE = 10_000
 NAMES = [f"{number:064}" for number in range(CITIES)]
-
-
-def timed(label, action):
-    began = time.monotonic()
-    result = action()
-    print(f"{label}: {time.monotonic() - began:.2f} s", flush=True)
-    return result
 
 
 def post_run(first_day, cells, celsius):
