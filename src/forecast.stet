@@ -40,10 +40,42 @@ pub fn Forecast.previous(self, state: State) -> Forecast {
   find(state, @model, issued)
 }
 
+// Whether these are runs of a store that has kept its rules, oldest first.
+pub spec fn is_history(state: State, runs: [Forecast]) -> Bool {
+  (every run in runs { run.is_from(state) }) and every later in 0..runs.size, earlier in 0..later {
+    runs[earlier].issued < runs[later].issued
+  }
+}
+
 // Lists the model's runs from its first to this one.
 pub fn Forecast.history(self, state: State) -> List<Forecast> {
-  rows = state.runs.all().under(@model).through((@model, @issued)).to_list()
-  rows.map((((model, issued), run)) => Forecast { model, issued, run })
+  claim every it in result {
+    it.model == @model and it.issued <= @issued and it.is_stored(state)
+  }
+
+  claim every issued: Moment {
+    if issued <= @issued and state.runs.row((@model, issued)) is not none {
+      any it in result { it.issued == issued }
+    }
+  }
+
+  claim if state.is_valid() { is_history(state, result) }
+
+  keys = state.runs.all().under(@model).through((@model, @issued)).keys()
+  prove every key in keys { key.0 == @model }
+  prove every key in keys { key.1 <= @issued }
+  prove every key in keys { state.runs.row(key) is not none }
+  prove every issued: Moment {
+    if issued <= @issued and state.runs.row((@model, issued)) is not none {
+      keys.has((@model, issued))
+    }
+  }
+
+  prove every later in 0..keys.size, earlier in 0..later { keys[earlier].1 < keys[later].1 }
+  keys.map(key => {
+    run = state.runs.get(key) else panic("a run that was listed is stored")
+    Forecast { model: key.0, issued: key.1, run }
+  })
 }
 
 pub spec fn Forecast.stored(self, state: State, day: Date, city: Str) -> Ensemble {
@@ -161,7 +193,18 @@ pub fn Forecast.progress(self, state: State, region: Region) -> Progress {
 // Says the same as `progress`, but stops at the first gap. It looks at the last day first, since
 // that's usually the last to arrive.
 pub fn Forecast.has_arrived(self, state: State, region: Region) -> Bool {
-  @run.days().reversed().all(day => {
-    region.cities.all(city => @received_on(state, day, city.name) == @run.members)
-  })
+  claim if @is_from(state) { result == @is_complete(state, region) }
+
+  days = @run.days()
+  for at, day in reverse days {
+    invariant if @is_from(state) {
+      every done in days[at..], city in region.cities { @has_all_members(state, done, city.name) }
+    }
+
+    for city in region.cities {
+      if @received_on(state, day, city.name) < @run.members { return false }
+    }
+  }
+
+  true
 }
