@@ -1,8 +1,11 @@
 // What a day comes to as of a complete run, from observations and the latest forecast of it.
+part figure_rules
+
 import time { Date }
 import ./degree_days { Daily, Sample }
+import ./ensemble
 import ./forecast { Forecast }
-import ./region { Celsius, Region }
+import ./region { Celsius, City, Region }
 import ./state { State }
 
 // `forecast` is the one in use, so a day has none once it uses every city's observation.
@@ -14,27 +17,55 @@ pub data Day { date: Date, is_past: Bool, figure: Figure? }
 pub fn Day.amount(self) -> Daily { @figure?.degree_days else 0 }
 
 // Whether the day is before the UTC date of the run's issue.
-fn is_past_at(date: Date, run: Forecast) -> Bool { date.start_of_day() + 24h <= run.issued }
+fn is_past_at(date: Date, run: Forecast) -> Bool {
+  claim result == is_before_issue(date, run)
+
+  date.start_of_day() + 24h <= run.issued
+}
 
 // The day has no figure if some city has neither an observation that counts nor a forecast.
-fn work_out(state: State, region: Region, date: Date, is_past: Bool, forecast: Forecast?) -> Day {
+fn work_out(state: State, region: Region, date: Date, is_past: Bool, source: Forecast?) -> Day {
+  spec basis = Basis { date, is_past, forecast: source }
+  claim result.rests_on(state, region, basis)
+
   var samples = List<Sample>(), observed_population = 0
-  for city in region.cities {
+  for at, city in region.cities {
+    invariant samples.size == at
+    invariant every done in 0..at {
+      samples[done].population == region.cities[done].population
+        and samples[done].temperatures == basis.temperatures(state, region.cities[done])
+    }
+
+    invariant source is not none
+      or every done in region.cities[..at] { basis.observation(state, done) is not none }
+    invariant observed_population
+      == region.cities[..at].sum(it => if basis.observation(state, it) is none {
+        0
+      } else {
+        it.population
+      })
+
     observed = if is_past { state.observations.get((date, city.name)) } else { none }
     temperatures: List<Celsius> = if observed is some(celsius) {
       observed_population += city.population
       [celsius]
     } else {
-      run = forecast else return Day { date, is_past, figure: none }
+      run = source else return Day { date, is_past, figure: none }
       run.ensemble(state, date, city.name).temperatures()
     }
 
     samples.push(Sample { population: city.population, temperatures })
   }
 
+  proof settled_when_all_are_observed(state, region, basis)
+  prove samples.sum(it => it.population) == region.cities.sum(it => it.population)
+  prove samples.sum(it => it.population * degree_days.city_mean(region.base, it.temperatures))
+    == region.cities.sum(
+      it => it.population * degree_days.city_mean(region.base, basis.temperatures(state, it))
+    )
   figure = Figure {
     degree_days: degree_days.of_region(region.base, samples),
-    forecast: if observed_population < region.population() { forecast } else { none },
+    forecast: if observed_population < region.population() { source } else { none },
     observed_population,
   }
 
@@ -43,17 +74,28 @@ fn work_out(state: State, region: Region, date: Date, is_past: Bool, forecast: F
 
 // Works out the days as of the last of `runs`, which is complete. With no runs, none has a figure.
 pub fn as_of(state: State, region: Region, runs: [Forecast], dates: [Date]) -> List<Day> {
-  var days = dates.map(date => {
-    is_past = runs.last() is some(last) and is_past_at(date, last)
-    work_out(state, region, date, is_past, none)
-  })
+  claim result.map(day => day.date) == dates
+  claim if ends_complete(state, region, runs) {
+    every day in result { day.is_as_of(state, region, runs) }
+  }
 
-  // No run is too old to look at, since one that's stored may begin any time after its issue. But
-  // its temperatures are only read if a day needs them.
-  for run in reverse runs {
-    if days.any(day => day.needs(run)) and run.has_arrived(state, region) {
-      for edit day in days {
-        if day.needs(run) { day = work_out(state, region, day.date, day.is_past, run) }
+  var days = dates.map(date => from_observations(state, region, runs, date))
+
+  // No run is too old to look at, since one that's stored may begin any time after its issue.
+  for at, run in reverse runs {
+    invariant days.size == dates.size and every i in 0..days.size { days[i].date == dates[i] }
+    invariant if ends_complete(state, region, runs) {
+      every day in days { day.is_right_so_far(state, region, runs, at) }
+    }
+
+    spec before = days
+    fill_from(edit days, state, region, run)
+    prove if ends_complete(state, region, runs) {
+      every i in 0..days.size { days[i].is_right_so_far(state, region, runs, at) }
+    } by {
+      prove run.is_from(state)
+      prove every i in 0..days.size { days[i].is_right_so_far(state, region, runs, at) } by {
+        one_run_further_back(state, region, runs, at, before[i], days[i])
       }
     }
   }
@@ -61,10 +103,42 @@ pub fn as_of(state: State, region: Region, runs: [Forecast], dates: [Date]) -> L
   days
 }
 
-fn Day.needs(self, forecast: Forecast) -> Bool { @figure is none and forecast.run.covers(@date) }
+fn from_observations(state: State, region: Region, runs: [Forecast], date: Date) -> Day {
+  claim result.date == date
+  claim if ends_complete(state, region, runs) {
+    result.is_right_so_far(state, region, runs, runs.size)
+  }
+
+  is_past = runs.last() is some(last) and is_past_at(date, last)
+  work_out(state, region, date, is_past, none)
+}
+
+// If the run is complete, it gives a figure to each day that it covers and that has none yet. Its
+// temperatures aren't read unless there's such a day.
+fn fill_from(edit days: List<Day>, state: State, region: Region, source: Forecast) {
+  claim days.size == (old days).size
+  claim every i in 0..days.size { days[i].date == (old days)[i].date }
+  claim if source.is_from(state) {
+    every i in 0..days.size { days[i].is_filled(state, region, (old days)[i], source) }
+  }
+
+  if not days.any(day => day.needs(source)) or not source.has_arrived(state, region) { return }
+  for edit day in days {
+    if day.needs(source) { day = work_out(state, region, day.date, day.is_past, source) }
+  }
+}
+
+fn Day.needs(self, source: Forecast) -> Bool { @figure is none and source.run.covers(@date) }
 
 // Brings the day forward to the next complete run.
 pub fn Day.after(self, state: State, region: Region, next: Forecast) -> Day {
+  claim result.date == @date
+  claim every basis: Basis {
+    if @rests_on(state, region, basis) and (is_before_issue(@date, next) or not basis.is_past) {
+      result.rests_on(state, region, basis.after(next))
+    }
+  }
+
   is_past = is_past_at(@date, next)
   if next.run.covers(@date) {
     work_out(state, region, @date, is_past, next)

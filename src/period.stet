@@ -40,7 +40,7 @@ pub fn report(
   region: Region,
   runs: [Forecast],
   dates: [Date],
-  limit: Size,
+  limit: steps.Limit,
 ) -> Period {
   followed = steps.to_last_complete(state, region, runs)
   if followed.is_empty() { fail error.not_found("no run up to that one is complete") }

@@ -9,6 +9,7 @@ import ./forecast
 import ./period { Period }
 import ./region { Name, Region }
 import ./state { database, State }
+import ./steps
 
 pub fn add_routes(edit router: http.Router<Text>) {
   // The largest reports need more than a request's usual CPU time, even while feeds are busy.
@@ -53,14 +54,12 @@ fn show_change(_: SignedIn<Text>, request: Request, name: Name, wanted: WantedRu
 
 const max_days_in_period = 366
 
-type StepLimit = Int where 1 <= it <= 30
-
 data WantedPeriod is http.Query {
   model: Name,
   first_day: Date,
   last_day: Date,
   to: Moment?,
-  limit: StepLimit = 10,
+  limit: steps.Limit = 10,
 }
 
 // The name isn't a Name, so that one that no region could have also gets its 404 after the checks.

@@ -8,6 +8,10 @@ import ./region { Region }
 import ./state { State }
 import ./totals { Totals }
 
+pub const max_steps = 30
+
+pub type Limit = Int where 1 <= it <= max_steps
+
 pub data Step {
   issued: Moment,
   totals: Totals,
@@ -29,6 +33,9 @@ pub fn to_last_complete(state: State, region: Region, runs: [Forecast]) -> [Fore
 
 // Works out the last `limit` steps of `runs`, whose last is complete.
 pub fn follow(state: State, region: Region, runs: [Forecast], dates: [Date], limit: Size) -> Trail {
+  require limit <= max_steps
+  decreases limit
+
   if runs.is_empty() or limit == 0 {
     days = figure.as_of(state, region, runs, dates)
     return Trail { steps: [], moves: days.map(day => Move { day }) }
