@@ -196,3 +196,13 @@ pub proof fn no_figure_is_lost(state: State, region: Region, runs: [Forecast], d
   claim if was.is_past { now.is_past }
   claim if was.has_figure(state, region) { now.has_figure(state, region) }
 }
+
+// Becoming past does nothing to a day that uses no observation.
+pub proof fn unobserved_day_stays(state: State, region: Region, was: Basis, now: Basis) {
+  claim if was.date == now.date
+      and was.forecast == now.forecast
+      and not was.is_past
+      and now.observed_population(state, region) <= 0 {
+    now.amount(state, region) == was.amount(state, region)
+  }
+}

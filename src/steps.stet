@@ -1,4 +1,6 @@
 // Explains how each complete run moved a period's days.
+part steps_rules
+
 import time { Date }
 import ./comparison { Comparison, Part }
 import ./degree_days { DegreeDays }
@@ -27,6 +29,11 @@ pub data Trail { steps: List<Step>, moves: List<Move> }
 
 // Leaves off any incomplete runs at the end.
 pub fn to_last_complete(state: State, region: Region, runs: [Forecast]) -> [Forecast] {
+  claim result.size <= runs.size and result == runs[..result.size]
+  claim if forecast.is_history(state, runs) {
+    result.size == complete_end(state, region, runs) and figure.ends_complete(state, region, result)
+  }
+
   last = runs.find_last_where(it => it.has_arrived(state, region)) else return runs[..0]
   runs[..last + 1]
 }
@@ -35,6 +42,24 @@ pub fn to_last_complete(state: State, region: Region, runs: [Forecast]) -> [Fore
 pub fn follow(state: State, region: Region, runs: [Forecast], dates: [Date], limit: Size) -> Trail {
   require limit <= max_steps
   decreases limit
+  spec are_stored = figure.ends_complete(state, region, runs)
+  claim result.moves.map(it => it.day.date) == dates
+  claim if are_stored {
+    every it in result.moves { it.day.is_as_of(state, region, runs) }
+  }
+
+  claim if are_stored and limit > 0 and not runs.is_empty() {
+    every it in result.moves { it.is_of(state, region, runs) }
+  }
+
+  claim if are_stored {
+    are_last_steps(result.steps, state, region, runs, dates, limit)
+  }
+
+  claim if are_stored { add_up(result.steps) }
+  claim if result.steps.last() is some(step) {
+    step.totals.after.units == result.moves.sum(it => it.day.amount().units)
+  }
 
   if runs.is_empty() or limit == 0 {
     days = figure.as_of(state, region, runs, dates)
@@ -44,18 +69,57 @@ pub fn follow(state: State, region: Region, runs: [Forecast], dates: [Date], lim
   last = runs[runs.size - 1]
   earlier = to_last_complete(state, region, runs[..runs.size - 1])
   trail = follow(state, region, earlier, dates, limit - 1)
-  moves = trail.moves.map(it => move(state, region, it.day, last))
-  step = Step {
-    issued: last.issued,
-    totals: totals_of(moves, region.population()),
-    covered: moves.count(it => it.day.figure is not none),
-    skipped: runs.size - 1 - earlier.size,
+  (step, moves) = take_step(state, region, trail.moves, last, runs.size - 1 - earlier.size)
+  prove if are_stored {
+    every i in 0..moves.size {
+      moves[i].is_of(state, region, runs) and (moves[i].part is not none or moves[i].change == 0)
+    }
+  } by {
+    prove forecast.is_history(state, before_last(runs))
+    prove every i in 0..moves.size {
+      moves[i].is_of(state, region, runs) and (moves[i].part is not none or moves[i].change == 0)
+    } by {
+      move_is_right(state, region, runs, trail.moves[i].day, moves[i])
+    }
   }
 
+  prove if are_stored { step.is_of(state, region, runs, dates) } by {
+    step_is_right(state, region, runs, dates, moves, step)
+  }
+
+  prove (trail.steps + [step])[..trail.steps.size] == trail.steps
   Trail { steps: trail.steps + [step], moves }
 }
 
+fn take_step(
+  state: State,
+  region: Region,
+  before: [Move],
+  next: Forecast,
+  skipped: Int,
+) -> (Step, List<Move>) {
+  claim result.1.size == before.size
+  claim every i in 0..before.size { result.1[i].follows(state, region, before[i].day, next) }
+  claim result.0.issued == next.issued and result.0.skipped == skipped
+  claim result.0.covered == result.1.count(it => it.day.figure is not none)
+  claim are_sums_of(result.0.totals, result.1)
+  claim result.1.sum(it => it.day.amount().units - it.change.units)
+    == before.sum(it => it.day.amount().units)
+
+  moves = before.map(it => move(state, region, it.day, next))
+  step = Step {
+    issued: next.issued,
+    totals: totals_of(moves, region.population()),
+    covered: moves.count(it => it.day.figure is not none),
+    skipped,
+  }
+
+  (step, moves)
+}
+
 fn move(state: State, region: Region, before: Day, next: Forecast) -> Move {
+  claim result.follows(state, region, before, next)
+
   day = before.after(state, region, next)
   uses_observation = day.figure is some(now) and now.observed_population > 0
   part: Part? = if before.figure is none and day.figure is not none {
@@ -73,8 +137,19 @@ fn move(state: State, region: Region, before: Day, next: Forecast) -> Move {
 
 // A day with no part counts the same before the step and after it.
 fn totals_of(moves: [Move], population: Int) -> Totals {
+  claim are_sums_of(result, moves)
+
   var moved = List<Comparison>(), kept: DegreeDays = 0
-  for it in moves {
+  for at, it in moves {
+    invariant moved.sum(day => day.after.units) + kept.units
+      == moves[..at].sum(done => done.day.amount().units)
+    invariant moved.sum(day => day.before.units) + kept.units == moves[..at].sum(
+      done => done.day.amount().units - if done.part is none { 0 } else { done.change.units }
+    )
+    invariant totals.moved_in(:revised, moved) == moved_in(:revised, moves[..at])
+    invariant totals.moved_in(:newly_covered, moved) == moved_in(:newly_covered, moves[..at])
+    invariant totals.moved_in(:observed, moved) == moved_in(:observed, moves[..at])
+
     after = it.day.amount()
     match it.part {
       some(part) => moved.push(Comparison { part, population, before: after - it.change, after })

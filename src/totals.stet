@@ -6,7 +6,7 @@ pub data Parts { revised: DegreeDays = 0, newly_covered: DegreeDays = 0, observe
 
 pub data Totals { before: DegreeDays, after: DegreeDays, change: DegreeDays, parts: Parts }
 
-spec fn moved_in(part: Part, days: [Comparison]) -> Int {
+pub spec fn moved_in(part: Part, days: [Comparison]) -> Int {
   days.sum(day => if day.part == part { day.after.units - day.before.units } else { 0 })
 }
 
