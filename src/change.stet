@@ -156,6 +156,17 @@ pub fn on_what_is_shared(
   earlier: Forecast,
   later: Forecast,
 ) -> DayChange? {
+  claim (result is not none) == have_in_common(day, state, region, earlier, later)
+  claim if result is some(it) {
+    it.day == day and it.is_on_shared(state, region, earlier, later)
+  }
+
+  // What hasn't arrived never looks like a change in the weather.
+  claim if result is some(it)
+      and comparison.runs_agree(stored_on(day, state, region, earlier, later)) {
+    it.change == 0
+  }
+
   :compared(found) = compare_on(day, false, state, region, earlier, later) else return none
   Comparison { part, population, before, after } = found
   DayChange { day, part, population, before, after, change: after - before }

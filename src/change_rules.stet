@@ -63,6 +63,32 @@ spec fn is_outcome_on(
   )
 }
 
+pub spec fn have_in_common(
+  day: Date,
+  state: State,
+  region: Region,
+  earlier: Forecast,
+  later: Forecast,
+) -> Bool {
+  earlier.run.first_day <= day <= earlier.run.last_day
+    and later.run.first_day <= day <= later.run.last_day
+    and any city in stored_on(day, state, region, earlier, later) {
+      ensemble.shared(city.later, city.earlier).size > 0
+    }
+}
+
+// Whether the day is listed as it would be in a change while one of the runs is incomplete.
+pub spec fn DayChange.is_on_shared(
+  self,
+  state: State,
+  region: Region,
+  earlier: Forecast,
+  later: Forecast,
+) -> Bool {
+  is_outcome_on(:compared(@comparison()), @day, false, state, region, earlier, later)
+    and @change.units == @after.units - @before.units
+}
+
 spec fn awaits_observation(
   day: Date,
   state: State,

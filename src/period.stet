@@ -1,10 +1,13 @@
 // Follows a region's heating demand over a fixed period from run to run.
+part period_rules
+
 import error
 import json { Json }
 import time { Date }
 import ./change { DayChange }
 import ./comparison { Part }
 import ./degree_days { Daily, DegreeDays }
+import ./figure
 import ./forecast { Forecast, Progress }
 import ./region { Region }
 import ./state { State }
@@ -42,24 +45,94 @@ pub fn report(
   dates: [Date],
   limit: steps.Limit,
 ) -> Period {
+  // Apart from `arriving`, the reply depends only on the runs up to the last complete one.
+  spec are_stored = forecast.is_history(state, runs)
+  spec counted = runs[..steps.complete_end(state, region, runs)]
+  claim if are_stored { fails == counted.is_empty() }
+  claim if succeeds {
+    result.population == region.cities.sum(city => city.population)
+  }
+
+  claim if succeeds { result.days.map(it => it.day) == dates }
+  claim if succeeds and are_stored {
+    steps.are_last_steps(result.steps, state, region, counted, dates, limit)
+      and steps.add_up(result.steps)
+      and every day in result.days { day.is_of(state, region, counted) }
+  }
+
+  claim if succeeds and are_stored {
+    result.steps.last() is some(step) and step.totals.after.units == sum_of(result.days)
+  }
+
+  claim if succeeds {
+    (result.total is not none) == (every day in result.days { day.degree_days is not none })
+      and if result.total is some(total) { total.units == sum_of(result.days) }
+  }
+
+  claim if succeeds and are_stored {
+    result.settled == every date in dates {
+      figure.basis_of(state, region, counted, date).is_settled(state, region)
+    }
+  }
+
+  claim if succeeds and are_stored {
+    runs.last() is some(last) and match result.arriving {
+      none => last.is_complete(state, region)
+      some(it) => not last.is_complete(state, region)
+        and it.run == last.progress(state, region)
+        and it.is_of(state, region, counted, dates, last)
+    }
+  }
+
   followed = steps.to_last_complete(state, region, runs)
   if followed.is_empty() { fail error.not_found("no run up to that one is complete") }
 
   trail = steps.follow(state, region, followed, dates, limit)
   days = trail.moves.map(move => listed(move))
   population = region.population()
+  prove if are_stored { followed == counted }
+  prove if are_stored {
+    every day in days { day.is_of(state, region, counted) }
+  }
+
+  prove if are_stored {
+    every day in days {
+      (day.observed_population == population)
+        == figure.basis_of(state, region, counted, day.day).is_settled(state, region)
+    }
+  } by {
+    prove every day in days {
+      (day.observed_population == population)
+        == figure.basis_of(state, region, counted, day.day).is_settled(state, region)
+    } by {
+      figure.settled_when_all_are_observed(
+        state,
+        region,
+        figure.basis_of(state, region, counted, day.day),
+      )
+    }
+  }
+
   to = runs[runs.size - 1]
+  arriving: Arriving? = if followed.size == runs.size {
+    none
+  } else {
+    so_far(state, region, to, trail.moves)
+  }
+
+  prove if are_stored and arriving is some(it) { it.is_of(state, region, counted, dates, to) } by {
+    if arriving is some(found) {
+      arriving_is_right(found, state, region, counted, dates, trail.moves, to)
+    }
+  }
+
   Period {
     population,
     steps: trail.steps,
     days,
     total: total_of(days),
     settled: days.all(day => day.observed_population == population),
-    arriving: if followed.size == runs.size {
-      none
-    } else {
-      so_far(state, region, to, trail.moves)
-    },
+    arriving,
   }
 }
 
@@ -76,12 +149,18 @@ fn listed(move: Move) -> PeriodDay {
 }
 
 fn total_of(days: [PeriodDay]) -> DegreeDays? {
+  claim (result is not none) == every day in days { day.degree_days is not none }
+  claim if result is some(total) { total.units == sum_of(days) }
+
   var total: DegreeDays = 0
   for day in days { total += try day.degree_days }
   total
 }
 
 fn so_far(state: State, region: Region, arriving: Forecast, moves: [Move]) -> Arriving {
+  claim result.run == arriving.progress(state, region)
+  claim result.compares(state, region, moves, arriving)
+
   var days = List<DayChange>(), total: DegreeDays = 0
   for move in moves {
     date = move.day.date

@@ -21,11 +21,11 @@ spec fn amount_on(date: Date, state: State, region: Region, runs: [Forecast]) ->
   figure.basis_of(state, region, runs, date).amount(state, region)
 }
 
-spec fn change_on(date: Date, state: State, region: Region, runs: [Forecast]) -> Int {
+pub spec fn change_on(date: Date, state: State, region: Region, runs: [Forecast]) -> Int {
   amount_on(date, state, region, runs) - amount_on(date, state, region, before_last(runs))
 }
 
-spec fn part_on(date: Date, state: State, region: Region, runs: [Forecast]) -> Part? {
+pub spec fn part_on(date: Date, state: State, region: Region, runs: [Forecast]) -> Part? {
   last = runs.last() else return none
   was = figure.basis_of(state, region, before_last(runs), date)
   now = figure.basis_of(state, region, runs, date)
