@@ -30,7 +30,6 @@ fn work_out(state: State, region: Region, date: Date, is_past: Bool, source: For
 
   var samples = List<Sample>(), observed_population = 0
   for at, city in region.cities {
-    invariant samples.size == at
     invariant every done in 0..at {
       samples[done].population == region.cities[done].population
         and samples[done].temperatures == basis.temperatures(state, region.cities[done])
@@ -83,7 +82,6 @@ pub fn as_of(state: State, region: Region, runs: [Forecast], dates: [Date]) -> L
 
   // No run is too old to look at, since one that's stored may begin any time after its issue.
   for at, run in reverse runs {
-    invariant days.size == dates.size and every i in 0..days.size { days[i].date == dates[i] }
     invariant if ends_complete(state, region, runs) {
       every day in days { day.is_right_so_far(state, region, runs, at) }
     }
@@ -93,7 +91,6 @@ pub fn as_of(state: State, region: Region, runs: [Forecast], dates: [Date]) -> L
     prove if ends_complete(state, region, runs) {
       every i in 0..days.size { days[i].is_right_so_far(state, region, runs, at) }
     } by {
-      prove run.is_from(state)
       prove every i in 0..days.size { days[i].is_right_so_far(state, region, runs, at) } by {
         one_run_further_back(state, region, runs, at, before[i], days[i])
       }

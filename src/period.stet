@@ -90,7 +90,6 @@ pub fn report(
   trail = steps.follow(state, region, followed, dates, limit)
   days = trail.moves.map(move => listed(move))
   population = region.population()
-  prove if are_stored { followed == counted }
   prove if are_stored {
     every day in days { day.is_of(state, region, counted) }
   }

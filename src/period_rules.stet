@@ -92,8 +92,6 @@ proof fn arriving_is_right(
     is_compared(move, state, region, to) == is_listed(move.day.date, state, region, runs, to)
   }
 
-  prove moves.filter(move => is_compared(move, state, region, to))
-    == moves.filter(move => is_listed(move.day.date, state, region, runs, to))
   prove moves
       .filter(move => is_listed(move.day.date, state, region, runs, to))
       .map(move => move.day.date)

@@ -75,7 +75,6 @@ pub fn follow(state: State, region: Region, runs: [Forecast], dates: [Date], lim
       moves[i].is_of(state, region, runs) and (moves[i].part is not none or moves[i].change == 0)
     }
   } by {
-    prove forecast.is_history(state, before_last(runs))
     prove every i in 0..moves.size {
       moves[i].is_of(state, region, runs) and (moves[i].part is not none or moves[i].change == 0)
     } by {
@@ -87,7 +86,6 @@ pub fn follow(state: State, region: Region, runs: [Forecast], dates: [Date], lim
     step_is_right(state, region, runs, dates, moves, step)
   }
 
-  prove (trail.steps + [step])[..trail.steps.size] == trail.steps
   Trail { steps: trail.steps + [step], moves }
 }
 

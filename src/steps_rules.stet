@@ -208,7 +208,6 @@ proof fn each_step_is_of_a_run(
 
   if at < found.size - 1 {
     spec earlier = complete_end(state, region, before_last(runs[..end]))
-    prove runs[..end][..earlier] == runs[..earlier]
     each_step_is_of_a_run(
       found[..found.size - 1],
       state,
@@ -219,8 +218,6 @@ proof fn each_step_is_of_a_run(
       limit - 1,
       at,
     )
-  } else {
-    prove found[at].is_of(state, region, runs[..end], dates)
   }
 }
 
