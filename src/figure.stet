@@ -37,12 +37,7 @@ fn work_out(state: State, region: Region, date: Date, is_past: Bool, source: For
 
     invariant source is not none
       or every done in region.cities[..at] { basis.observation(state, done) is not none }
-    invariant observed_population
-      == region.cities[..at].sum(it => if basis.observation(state, it) is none {
-        0
-      } else {
-        it.population
-      })
+    invariant observed_population == region.cities[..at].sum(it => basis.observed_in(state, it))
 
     observed = if is_past { state.observations.get((date, city.name)) } else { none }
     temperatures: List<Celsius> = if observed is some(celsius) {
@@ -88,13 +83,7 @@ pub fn as_of(state: State, region: Region, runs: [Forecast], dates: [Date]) -> L
 
     spec before = days
     fill_from(edit days, state, region, run)
-    prove if ends_complete(state, region, runs) {
-      every i in 0..days.size { days[i].is_right_so_far(state, region, runs, at) }
-    } by {
-      prove every i in 0..days.size { days[i].is_right_so_far(state, region, runs, at) } by {
-        one_run_further_back(state, region, runs, at, before[i], days[i])
-      }
-    }
+    proof all_one_run_further_back(state, region, runs, at, before, days)
   }
 
   days

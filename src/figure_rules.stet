@@ -57,9 +57,13 @@ pub spec fn Basis.has_figure(self, state: State, region: Region) -> Bool {
   @forecast is not none or @is_settled(state, region)
 }
 
+spec fn Basis.observed_in(self, state: State, city: City) -> Int {
+  if @observation(state, city) is none { 0 } else { city.population }
+}
+
 pub spec fn Basis.observed_population(self, state: State, region: Region) -> Int {
   if not @has_figure(state, region) { return 0 }
-  region.cities.sum(city => if @observation(state, city) is none { 0 } else { city.population })
+  region.cities.sum(city => @observed_in(state, city))
 }
 
 pub spec fn Basis.forecast_in_use(self, state: State, region: Region) -> Forecast? {
@@ -148,6 +152,32 @@ proof fn one_run_further_back(
   require after.is_filled(state, region, before, runs[at])
 
   claim after.is_right_so_far(state, region, runs, at)
+}
+
+proof fn all_one_run_further_back(
+  state: State,
+  region: Region,
+  runs: [Forecast],
+  at: Size,
+  before: [Day],
+  after: [Day],
+) {
+  require at < runs.size and before.size == after.size
+
+  spec were_right = every day in before { day.is_right_so_far(state, region, runs, at + 1) }
+  spec are_filled = every i in 0..after.size {
+    after[i].is_filled(state, region, before[i], runs[at])
+  }
+
+  claim if were_right and are_filled {
+    every day in after { day.is_right_so_far(state, region, runs, at) }
+  }
+
+  if were_right and are_filled {
+    prove every i in 0..after.size { after[i].is_right_so_far(state, region, runs, at) } by {
+      one_run_further_back(state, region, runs, at, before[i], after[i])
+    }
+  }
 }
 
 // Every city has somebody in it, so only all of them make up the region's population.

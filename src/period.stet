@@ -94,24 +94,7 @@ pub fn report(
     every day in days { day.is_of(state, region, counted) }
   }
 
-  prove if are_stored {
-    every day in days {
-      (day.observed_population == population)
-        == figure.basis_of(state, region, counted, day.day).is_settled(state, region)
-    }
-  } by {
-    prove every day in days {
-      (day.observed_population == population)
-        == figure.basis_of(state, region, counted, day.day).is_settled(state, region)
-    } by {
-      figure.settled_when_all_are_observed(
-        state,
-        region,
-        figure.basis_of(state, region, counted, day.day),
-      )
-    }
-  }
-
+  proof settled_is_right(days, state, region, counted)
   to = runs[runs.size - 1]
   arriving: Arriving? = if followed.size == runs.size {
     none

@@ -13,6 +13,22 @@ spec fn PeriodDay.is_of(self, state: State, region: Region, runs: [Forecast]) ->
     and @observed_population == basis.observed_population(state, region)
 }
 
+proof fn settled_is_right(days: [PeriodDay], state: State, region: Region, runs: [Forecast]) {
+  spec people = region.cities.sum(city => city.population)
+  claim every day in days {
+    if day.is_of(state, region, runs) {
+      (day.observed_population == people)
+        == figure.basis_of(state, region, runs, day.day).is_settled(state, region)
+    }
+  } by {
+    figure.settled_when_all_are_observed(
+      state,
+      region,
+      figure.basis_of(state, region, runs, day.day),
+    )
+  }
+}
+
 spec fn sum_of(days: [PeriodDay]) -> Int {
   days.sum(day => if day.degree_days is some(amount) { amount.units } else { 0 })
 }

@@ -70,16 +70,8 @@ pub fn follow(state: State, region: Region, runs: [Forecast], dates: [Date], lim
   earlier = to_last_complete(state, region, runs[..runs.size - 1])
   trail = follow(state, region, earlier, dates, limit - 1)
   (step, moves) = take_step(state, region, trail.moves, last, runs.size - 1 - earlier.size)
-  prove if are_stored {
-    every i in 0..moves.size {
-      moves[i].is_of(state, region, runs) and (moves[i].part is not none or moves[i].change == 0)
-    }
-  } by {
-    prove every i in 0..moves.size {
-      moves[i].is_of(state, region, runs) and (moves[i].part is not none or moves[i].change == 0)
-    } by {
-      move_is_right(state, region, runs, trail.moves[i].day, moves[i])
-    }
+  prove if are_stored { are_moves_of(moves, state, region, runs) } by {
+    moves_are_right(state, region, runs, trail.moves, moves)
   }
 
   prove if are_stored { step.is_of(state, region, runs, dates) } by {

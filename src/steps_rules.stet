@@ -155,6 +155,38 @@ proof fn move_is_right(state: State, region: Region, runs: [Forecast], before: D
   figure.unobserved_day_stays(state, region, was, now)
 }
 
+spec fn are_moves_of(moves: [Move], state: State, region: Region, runs: [Forecast]) -> Bool {
+  every it in moves {
+    it.is_of(state, region, runs) and (it.part is not none or it.change == 0)
+  }
+}
+
+proof fn moves_are_right(
+  state: State,
+  region: Region,
+  runs: [Forecast],
+  before: [Move],
+  moves: [Move],
+) {
+  require figure.ends_complete(state, region, runs) and not runs.is_empty()
+  require every it in before {
+    it.day.is_as_of(state, region, runs[..complete_end(state, region, before_last(runs))])
+  }
+
+  require moves.size == before.size
+  require every i in 0..moves.size {
+    moves[i].follows(state, region, before[i].day, runs[runs.size - 1])
+  }
+
+  claim are_moves_of(moves, state, region, runs)
+
+  prove every i in 0..moves.size {
+    moves[i].is_of(state, region, runs) and (moves[i].part is not none or moves[i].change == 0)
+  } by {
+    move_is_right(state, region, runs, before[i].day, moves[i])
+  }
+}
+
 proof fn step_is_right(
   state: State,
   region: Region,
@@ -165,10 +197,7 @@ proof fn step_is_right(
 ) {
   require runs.last() is some(last) and step.issued == last.issued
   require moves.map(it => it.day.date) == dates
-  require every it in moves {
-    it.is_of(state, region, runs) and (it.part is not none or it.change == 0)
-  }
-
+  require are_moves_of(moves, state, region, runs)
   require are_sums_of(step.totals, moves)
   require step.covered == moves.count(it => it.day.figure is not none)
   require step.skipped == runs.size - 1 - complete_end(state, region, before_last(runs))
