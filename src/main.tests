@@ -1187,6 +1187,15 @@ test "a period uses a run that was stored too far ahead, however many have come 
   })
 }
 
+// Where each step ends and what's arriving, or else why there's no report.
+fn outline(reply: Reply) -> Text {
+  if reply.status() != 200 { return "{reply.status()} {reply.text_at("message")}" }
+  ends = column(reply, "steps", "totals.after")
+  if reply.json_at("arriving") == "null" { return ends }
+  received = reply.int_at("arriving.run.received")
+  "{ends}, with {received} in and {reply.json_at("arriving.change")} so far"
+}
+
 test "an analyst who follows a period while feeds write sees it as it was at one moment" {
   with_server(() => {
     _ = feed().put("/regions/north", north)
@@ -1199,18 +1208,10 @@ test "an analyst who follows a period while feeds write sees it as it was at one
       else => period()
     }))
 
-    seen = replies[2]
-    if seen.status() == 404 {
-      expect seen.text_at("message") == "no run up to that one is complete"
-    } else if seen.json_at("arriving") != "null" {
-      expect column(seen, "steps", "totals.after") == "20.0000"
-      expect seen.json_at("arriving.change") == "2.0000"
-        and seen.int_at("arriving.run.received") == 1
-    } else {
-      expect column(seen, "steps", "totals.after") is "20.0000 23.0000" | "13.0000"
-    }
-
-    expect column(period(), "steps", "totals.after") == "13.0000"
+    // It sees neither write, just the post, just the removal, or both.
+    expect outline(replies[2]) is "20.0000, with 1 in and 2.0000 so far" | "20.0000 23.0000"
+      | "404 no run up to that one is complete" | "13.0000"
+    expect outline(period()) == "13.0000"
   })
 }
 
