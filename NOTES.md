@@ -1,7 +1,10 @@
 # Notes
 
 ## Open questions about the spec
-None.
+- With a normal, how much does a newly covered day move its step? The ticket has `before` include
+  the normal, and leaves "the rest of the reply" as it was, where such a day counts in full. Both
+  can't hold while the parts add up (rules 1 and 9), and none of its cases shows such a step. So the
+  day's `change`, and its share of `newly_covered`, is its figure less the normal.
 
 ## Rules that must always hold
 1. The parts of a change add up exactly to the whole, and each day is in just one part.
@@ -21,6 +24,9 @@ None.
 10. Outside `arriving`, every figure of a period rests on the whole region. A day never loses its
     figure at a later step.
 11. An incomplete run affects nothing in a period but `arriving` and `skipped`.
+12. With a normal, a period's `total` is never null, and is exactly the sum of its days.
+13. A day that has a figure of its own shows that figure, whatever the normal is. Without a normal,
+    nothing stands in for a day that has none.
 
 ## Other rules
 - A run is complete for a region when each of the region's cities has every declared day and member.
@@ -36,7 +42,7 @@ None.
   begins after it. While the later run covers a day, its observation is ignored, so an old revision
   stays a revision.
 - In a change, a past day is compared on the cities that have been observed so far.
-- A newly covered day counts in full, from zero.
+- A newly covered day counts in full, from zero. In a period with a normal, it counts from that.
 - A half is rounded up. A day's figure is within 0.0001 of the exact one, and sums aren't rounded.
 - An incomplete run's demand has no total.
 - In a period, as of a complete run, a day's forecast is from the latest complete run up to that one
@@ -47,6 +53,8 @@ None.
 - Every complete run makes a step, even one that moves no day of the period. A day is newly covered
   if it gains a figure, or else revised if the run covers it, or else observed if it has just become
   past and uses an observation. Any other day has no part, and doesn't change.
+- A normal isn't a figure. It stands in for a whole day, and never for one city of it. That day isn't
+  covered or settled, and `arriving` compares nothing with it.
 - A period has 1 to 366 days. Its parameters are checked before its region, model and run are looked
   up. An empty `limit` gets 400, as it does in a list of runs.
 - Posting another value for a temperature or an observation corrects it. The last to arrive wins,
