@@ -1024,7 +1024,7 @@ test "a period's parameters are checked, and then its region, model and run are 
     expect period().status() == 404
     _ = declare(1, 1, 1)
     post_members(1, "oslo", 1, [8])
-    expect period().status() == 404
+    expect period().status() == 404 and period("&normal=12.5").status() == 404
     post_whole_run(issued_on(2), 2, 3, 8)
     expect period().status() == 200 and period("&to=").body == period().body
     for issued in [1, 3] { expect period("&to={issued_on(issued)}").status() == 404 }
@@ -1045,6 +1045,10 @@ test "a period's parameters are checked, and then its region, model and run are 
         "{first_five_days}&limit=0",
         "{first_five_days}&limit=31",
         "{first_five_days}&limit=",
+        "{first_five_days}&normal=-1",
+        "{first_five_days}&normal=200.0001",
+        "{first_five_days}&normal=12.34567",
+        "{first_five_days}&normal=mild",
       ] {
         expect report_on(region, "period", query).status() == 400
       }
@@ -1184,6 +1188,105 @@ test "a period uses a run that was stored too far ahead, however many have come 
     reply = period_of(far_day, far_day, "&limit=1")
     expect step_at(reply, 0) == "16.0000 16.0000 0.0000 0.0000 0.0000"
     expect reply.text_at("days.0.run") == issued_on(1)
+  })
+}
+
+// The first run comes to 10 degree days on January 1 to 4, and the second to 12 on January 2 and 3.
+fn post_a_long_run_and_a_short() {
+  _ = feed().put("/regions/north", north)
+  post_whole_run(issued_on(1), 1, 4, 8)
+  post_whole_run(issued_on(2), 2, 3, 6)
+}
+
+fn first_six_days(query: Str) -> Reply { period_of(date(1), date(6), query) }
+
+test "a normal fills out just the days that have no figure, and isn't stored" {
+  with_server(() => {
+    post_a_long_run_and_a_short()
+    filled = first_six_days("&normal=12.5&limit=1")
+    expect column(filled, "days", "degree_days")
+      == "10.0000 12.0000 12.0000 10.0000 12.5000 12.5000"
+    for day in [5, 6] {
+      expect filled.json_at("days.{day - 1}")
+        == `{"day":"DAY","degree_days":12.5000,"part":null,"change":0.0000,"run":null,"observed_population":0}`.replace(
+          "DAY",
+          date(day),
+        )
+    }
+
+    expect step_at(filled, 0) == "65.0000 69.0000 4.0000 0.0000 0.0000"
+    expect column(filled, "steps", "covered") == "4"
+    expect filled.json_at("total") == "69.0000" and filled.json_at("settled") == "false"
+
+    plain = first_six_days("&limit=1")
+    expect step_at(plain, 0) == "40.0000 44.0000 4.0000 0.0000 0.0000"
+    expect column(plain, "days", "degree_days") == "10.0000 12.0000 12.0000 10.0000 null null"
+    expect plain.json_at("total") == "null"
+    expect first_six_days("&normal=&limit=1").body == plain.body
+
+    zero = first_six_days("&normal=0&limit=1")
+    expect zero.json_at("steps") == plain.json_at("steps") and zero.json_at("total") == "44.0000"
+    expect column(zero, "days", "degree_days") == "10.0000 12.0000 12.0000 10.0000 0.0000 0.0000"
+
+    expect period_of(date(1), date(4), "&normal=200&limit=1").body
+      == period_of(date(1), date(4), "&limit=1").body
+
+    beyond = period_of(date(10), date(12), "&normal=0.0001")
+    for at in 0..2 {
+      expect step_at(beyond, at) == "0.0003 0.0003 0.0000 0.0000 0.0000"
+    }
+
+    expect column(beyond, "steps", "covered") == "0 0" and beyond.json_at("total") == "0.0003"
+
+    for query in ["&normal=12.5", "&normal=mild"] {
+      expect demand(query).body == demand().body
+      expect change_in_north(query).body == change_in_north().body
+    }
+  })
+}
+
+test "a past day with no forecast counts as the normal until every city is observed" {
+  with_server(() => {
+    post_a_long_run_and_a_short()
+    _ = observe([observation("bergen", "2026-12-31", 14)])
+    waiting = period_of("2026-12-31", date(2), "&normal=12.5&limit=1")
+    expect column(waiting, "days", "degree_days") == "12.5000 10.0000 12.0000"
+    expect waiting.int_at("days.0.observed_population") == 0
+    expect step_at(waiting, 0) == "32.5000 34.5000 2.0000 0.0000 0.0000"
+
+    _ = observe([observation("oslo", "2026-12-31", 14)])
+    observed = period_of("2026-12-31", date(2), "&normal=12.5&limit=1")
+    expect column(observed, "days", "degree_days") == "4.0000 10.0000 12.0000"
+    expect observed.int_at("days.0.observed_population") == 4
+    expect step_at(observed, 0) == "24.0000 26.0000 2.0000 0.0000 0.0000"
+    expect observed.json_at("total") == "26.0000"
+  })
+}
+
+test "an arriving run isn't compared with the normal, and once it's in, moves a day from it" {
+  with_server(() => {
+    post_a_long_run_and_a_short()
+    earlier = first_six_days("&normal=12.5&limit=1")
+    _ = declare(3, 5, 1)
+    for day in 3..=5 { post_members(3, "oslo", day, [5]) }
+    partial = first_six_days("&normal=12.5&limit=1")
+    for field in ["population", "steps", "days", "total", "settled"] {
+      expect partial.json_at(field) == earlier.json_at(field)
+    }
+
+    expect column(partial, "arriving.days", "day") == "{date(3)} {date(4)}"
+    expect partial.json_at("arriving.change") == "4.0000"
+    expect partial.json_at("arriving") == first_six_days("").json_at("arriving")
+
+    for day in 3..=5 { post_members(3, "bergen", day, [5]) }
+    whole = first_six_days("&normal=12.5")
+    expect step_at(whole, 0) == "75.0000 65.0000 0.0000 -10.0000 0.0000"
+    expect step_at(whole, 1) == "65.0000 69.0000 4.0000 0.0000 0.0000"
+    expect step_at(whole, 2) == "69.0000 73.5000 4.0000 0.5000 0.0000"
+    expect column(whole, "steps", "totals.change") == "-10.0000 4.0000 4.5000"
+    expect column(whole, "steps", "covered") == "4 4 5" and whole.json_at("total") == "73.5000"
+    expect whole.json_at("days.4")
+      == `{"day":"2027-01-05","degree_days":13.0000,"part":"newly_covered","change":0.5000,"run":"2027-01-03T00:00:00.000Z","observed_population":0}`
   })
 }
 

@@ -15,7 +15,7 @@ import ./steps { Move, Step }
 
 pub data PeriodDay {
   day: Date,
-  degree_days: Daily?,
+  degree_days: Daily?,  // its figure, or else the normal
   part: Part?,
   change: DegreeDays,
   run: Moment?,  // the time of issue of the forecast in use
@@ -43,6 +43,7 @@ pub fn report(
   region: Region,
   runs: [Forecast],
   dates: [Date],
+  normal: Daily?,
   limit: steps.Limit,
 ) -> Period {
   // Apart from `arriving`, the reply depends only on the runs up to the last complete one.
@@ -55,9 +56,9 @@ pub fn report(
 
   claim if succeeds { result.days.map(it => it.day) == dates }
   claim if succeeds and are_stored {
-    steps.are_last_steps(result.steps, state, region, counted, dates, limit)
+    steps.are_last_steps(result.steps, state, region, counted, dates, normal else 0, limit)
       and steps.add_up(result.steps)
-      and every day in result.days { day.is_of(state, region, counted) }
+      and every day in result.days { day.is_of(state, region, counted, normal) }
   }
 
   claim if succeeds and are_stored {
@@ -87,14 +88,15 @@ pub fn report(
   followed = steps.to_last_complete(state, region, runs)
   if followed.is_empty() { fail error.not_found("no run up to that one is complete") }
 
-  trail = steps.follow(state, region, followed, dates, limit)
-  days = trail.moves.map(move => listed(move))
+  // With no normal, a day that has no figure adds nothing to a step.
+  trail = steps.follow(state, region, followed, dates, normal else 0, limit)
+  days = trail.moves.map(move => listed(move, normal))
   population = region.population()
   prove if are_stored {
-    every day in days { day.is_of(state, region, counted) }
+    every day in days { day.is_of(state, region, counted, normal) }
   }
 
-  proof settled_is_right(days, state, region, counted)
+  proof settled_is_right(days, state, region, counted, normal)
   to = runs[runs.size - 1]
   arriving: Arriving? = if followed.size == runs.size {
     none
@@ -118,11 +120,11 @@ pub fn report(
   }
 }
 
-fn listed(move: Move) -> PeriodDay {
+fn listed(move: Move, normal: Daily?) -> PeriodDay {
   day = move.day
   PeriodDay {
     day: day.date,
-    degree_days: day.figure?.degree_days,
+    degree_days: day.figure?.degree_days else normal,
     part: move.part,
     change: move.change,
     run: day.figure?.forecast?.issued,

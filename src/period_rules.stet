@@ -3,20 +3,37 @@
 part of period
 
 // Whether this is the day as the step of the last of `runs` leaves it.
-spec fn PeriodDay.is_of(self, state: State, region: Region, runs: [Forecast]) -> Bool {
+spec fn PeriodDay.is_of(
+  self,
+  state: State,
+  region: Region,
+  runs: [Forecast],
+  normal: Daily?,
+) -> Bool {
   basis = figure.basis_of(state, region, runs, @day)
-  (@degree_days is not none) == basis.has_figure(state, region)
-    and (if @degree_days is some(amount) { amount.units == basis.amount(state, region) })
+  is_right_amount = if basis.has_figure(state, region) {
+    @degree_days is some(amount) and amount.units == basis.amount(state, region)
+  } else {
+    @degree_days == normal
+  }
+
+  is_right_amount
     and @part == steps.part_on(@day, state, region, runs)
-    and @change.units == steps.change_on(@day, state, region, runs)
+    and @change.units == steps.change_on(@day, state, region, runs, normal else 0)
     and @run == basis.forecast_in_use(state, region)?.issued
     and @observed_population == basis.observed_population(state, region)
 }
 
-proof fn settled_is_right(days: [PeriodDay], state: State, region: Region, runs: [Forecast]) {
+proof fn settled_is_right(
+  days: [PeriodDay],
+  state: State,
+  region: Region,
+  runs: [Forecast],
+  normal: Daily?,
+) {
   spec people = region.cities.sum(city => city.population)
   claim every day in days {
-    if day.is_of(state, region, runs) {
+    if day.is_of(state, region, runs, normal) {
       (day.observed_population == people)
         == figure.basis_of(state, region, runs, day.day).is_settled(state, region)
     }

@@ -4,6 +4,7 @@ import time { Date }
 import server/http { Request, SignedIn }
 import server/verbs { Verbs }
 import ./change { Change }
+import ./degree_days { Daily }
 import ./demand { Demand }
 import ./forecast
 import ./period { Period }
@@ -60,6 +61,7 @@ data WantedPeriod is http.Query {
   last_day: Date,
   to: Moment?,
   limit: steps.Limit = 10,
+  normal: Daily?,
 }
 
 // The name isn't a Name, so that one that no region could have also gets its 404 after the checks.
@@ -72,6 +74,6 @@ fn show_period(_: SignedIn<Text>, request: Request, name: Str, wanted: WantedPer
   database.read(request, state => {
     region = find_region(state, name)
     to = forecast.find(state, wanted.model, wanted.to)
-    period.report(state, region, to.history(state), dates, wanted.limit)
+    period.report(state, region, to.history(state), dates, wanted.normal, wanted.limit)
   })
 }

@@ -17,12 +17,26 @@ pub spec fn complete_end(state: State, region: Region, runs: [Forecast]) -> Int 
   complete_end(state, region, before_last(runs))
 }
 
-spec fn amount_on(date: Date, state: State, region: Region, runs: [Forecast]) -> Int {
-  figure.basis_of(state, region, runs, date).amount(state, region)
+spec fn amount_on(
+  date: Date,
+  state: State,
+  region: Region,
+  runs: [Forecast],
+  normal: Daily,
+) -> Int {
+  basis = figure.basis_of(state, region, runs, date)
+  if basis.has_figure(state, region) { basis.amount(state, region) } else { normal.units }
 }
 
-pub spec fn change_on(date: Date, state: State, region: Region, runs: [Forecast]) -> Int {
-  amount_on(date, state, region, runs) - amount_on(date, state, region, before_last(runs))
+pub spec fn change_on(
+  date: Date,
+  state: State,
+  region: Region,
+  runs: [Forecast],
+  normal: Daily,
+) -> Int {
+  amount_on(date, state, region, runs, normal)
+    - amount_on(date, state, region, before_last(runs), normal)
 }
 
 pub spec fn part_on(date: Date, state: State, region: Region, runs: [Forecast]) -> Part? {
@@ -38,31 +52,53 @@ pub spec fn part_on(date: Date, state: State, region: Region, runs: [Forecast]) 
   none
 }
 
-pub spec fn Move.is_of(self, state: State, region: Region, runs: [Forecast]) -> Bool {
+pub spec fn Move.is_of(
+  self,
+  state: State,
+  region: Region,
+  runs: [Forecast],
+  normal: Daily,
+) -> Bool {
   @day.is_as_of(state, region, runs)
     and @part == part_on(@day.date, state, region, runs)
-    and @change.units == change_on(@day.date, state, region, runs)
+    and @change.units == change_on(@day.date, state, region, runs, normal)
 }
 
-spec fn moved_on(dates: [Date], part: Part, state: State, region: Region, runs: [Forecast]) -> Int {
+spec fn moved_on(
+  dates: [Date],
+  part: Part,
+  state: State,
+  region: Region,
+  runs: [Forecast],
+  normal: Daily,
+) -> Int {
   dates.sum(date => {
     if part_on(date, state, region, runs) == part {
-      change_on(date, state, region, runs)
+      change_on(date, state, region, runs, normal)
     } else {
       0
     }
   })
 }
 
-spec fn Step.is_of(self, state: State, region: Region, runs: [Forecast], dates: [Date]) -> Bool {
+spec fn Step.is_of(
+  self,
+  state: State,
+  region: Region,
+  runs: [Forecast],
+  dates: [Date],
+  normal: Daily,
+) -> Bool {
   last = runs.last() else return false
   @issued == last.issued
-    and @totals.before.units == dates.sum(date => amount_on(date, state, region, before_last(runs)))
-    and @totals.after.units == dates.sum(date => amount_on(date, state, region, runs))
+    and @totals.before.units
+      == dates.sum(date => amount_on(date, state, region, before_last(runs), normal))
+    and @totals.after.units == dates.sum(date => amount_on(date, state, region, runs, normal))
     and @totals.change.units == @totals.after.units - @totals.before.units
-    and @totals.parts.revised.units == moved_on(dates, :revised, state, region, runs)
-    and @totals.parts.newly_covered.units == moved_on(dates, :newly_covered, state, region, runs)
-    and @totals.parts.observed.units == moved_on(dates, :observed, state, region, runs)
+    and @totals.parts.revised.units == moved_on(dates, :revised, state, region, runs, normal)
+    and @totals.parts.newly_covered.units
+      == moved_on(dates, :newly_covered, state, region, runs, normal)
+    and @totals.parts.observed.units == moved_on(dates, :observed, state, region, runs, normal)
     and @covered
       == dates.count(date => figure.basis_of(state, region, runs, date).has_figure(state, region))
     and @skipped == runs.size - 1 - complete_end(state, region, before_last(runs))
@@ -75,13 +111,14 @@ pub spec fn are_last_steps(
   region: Region,
   runs: [Forecast],
   dates: [Date],
+  normal: Daily,
   limit: Int,
 ) -> Bool {
   last = found.last() else return limit == 0 or runs.is_empty()
   earlier = runs[..complete_end(state, region, before_last(runs))]
   limit > 0
-    and last.is_of(state, region, runs, dates)
-    and are_last_steps(found[..found.size - 1], state, region, earlier, dates, limit - 1)
+    and last.is_of(state, region, runs, dates, normal)
+    and are_last_steps(found[..found.size - 1], state, region, earlier, dates, normal, limit - 1)
 }
 
 // Whether nothing goes unexplained, either within a step or between two.
@@ -97,8 +134,8 @@ spec fn moved_in(part: Part, moves: [Move]) -> Int {
   moves.sum(it => if it.part == part { it.change.units } else { 0 })
 }
 
-spec fn are_sums_of(sums: Totals, moves: [Move]) -> Bool {
-  sums.after.units == moves.sum(it => it.day.amount().units)
+spec fn are_sums_of(sums: Totals, moves: [Move], normal: Daily) -> Bool {
+  sums.after.units == moves.sum(it => it.day.amount(normal).units)
     and sums.parts.revised.units == moved_in(:revised, moves)
     and sums.parts.newly_covered.units == moved_in(:newly_covered, moves)
     and sums.parts.observed.units == moved_in(:observed, moves)
@@ -106,14 +143,21 @@ spec fn are_sums_of(sums: Totals, moves: [Move]) -> Bool {
     and sums.change.units
       == sums.parts.revised.units + sums.parts.newly_covered.units + sums.parts.observed.units
     and if every it in moves { it.part is not none or it.change == 0 } {
-      sums.before.units == moves.sum(it => it.day.amount().units - it.change.units)
+      sums.before.units == moves.sum(it => it.day.amount(normal).units - it.change.units)
     }
 }
 
 // Whether this is what the next complete run does to that day, whatever the day rested on.
-spec fn Move.follows(self, state: State, region: Region, before: Day, next: Forecast) -> Bool {
+spec fn Move.follows(
+  self,
+  state: State,
+  region: Region,
+  before: Day,
+  next: Forecast,
+  normal: Daily,
+) -> Bool {
   @day.date == before.date
-    and @change.units == @day.amount().units - before.amount().units
+    and @change.units == @day.amount(normal).units - before.amount(normal).units
     and (@part is some(:newly_covered)) == (before.figure is none and @day.figure is not none)
     and (@part is some(:revised))
       == (@part is not some(:newly_covered) and next.run.covers(@day.date))
@@ -130,12 +174,19 @@ spec fn Move.follows(self, state: State, region: Region, before: Day, next: Fore
     }
 }
 
-proof fn move_is_right(state: State, region: Region, runs: [Forecast], before: Day, found: Move) {
+proof fn move_is_right(
+  state: State,
+  region: Region,
+  runs: [Forecast],
+  normal: Daily,
+  before: Day,
+  found: Move,
+) {
   require figure.ends_complete(state, region, runs) and not runs.is_empty()
   require before.is_as_of(state, region, runs[..complete_end(state, region, before_last(runs))])
-  require found.follows(state, region, before, runs[runs.size - 1])
+  require found.follows(state, region, before, runs[runs.size - 1], normal)
 
-  claim found.is_of(state, region, runs)
+  claim found.is_of(state, region, runs, normal)
   claim found.part is not none or found.change == 0
 
   spec earlier = before_last(runs)
@@ -155,9 +206,15 @@ proof fn move_is_right(state: State, region: Region, runs: [Forecast], before: D
   figure.unobserved_day_stays(state, region, was, now)
 }
 
-spec fn are_moves_of(moves: [Move], state: State, region: Region, runs: [Forecast]) -> Bool {
+spec fn are_moves_of(
+  moves: [Move],
+  state: State,
+  region: Region,
+  runs: [Forecast],
+  normal: Daily,
+) -> Bool {
   every it in moves {
-    it.is_of(state, region, runs) and (it.part is not none or it.change == 0)
+    it.is_of(state, region, runs, normal) and (it.part is not none or it.change == 0)
   }
 }
 
@@ -165,6 +222,7 @@ proof fn moves_are_right(
   state: State,
   region: Region,
   runs: [Forecast],
+  normal: Daily,
   before: [Move],
   moves: [Move],
 ) {
@@ -175,15 +233,16 @@ proof fn moves_are_right(
 
   require moves.size == before.size
   require every i in 0..moves.size {
-    moves[i].follows(state, region, before[i].day, runs[runs.size - 1])
+    moves[i].follows(state, region, before[i].day, runs[runs.size - 1], normal)
   }
 
-  claim are_moves_of(moves, state, region, runs)
+  claim are_moves_of(moves, state, region, runs, normal)
 
   prove every i in 0..moves.size {
-    moves[i].is_of(state, region, runs) and (moves[i].part is not none or moves[i].change == 0)
+    moves[i].is_of(state, region, runs, normal)
+      and (moves[i].part is not none or moves[i].change == 0)
   } by {
-    move_is_right(state, region, runs, before[i].day, moves[i])
+    move_is_right(state, region, runs, normal, before[i].day, moves[i])
   }
 }
 
@@ -192,31 +251,32 @@ proof fn step_is_right(
   region: Region,
   runs: [Forecast],
   dates: [Date],
+  normal: Daily,
   moves: [Move],
   step: Step,
 ) {
   require runs.last() is some(last) and step.issued == last.issued
   require moves.map(it => it.day.date) == dates
-  require are_moves_of(moves, state, region, runs)
-  require are_sums_of(step.totals, moves)
+  require are_moves_of(moves, state, region, runs, normal)
+  require are_sums_of(step.totals, moves, normal)
   require step.covered == moves.count(it => it.day.figure is not none)
   require step.skipped == runs.size - 1 - complete_end(state, region, before_last(runs))
 
-  claim step.is_of(state, region, runs, dates)
+  claim step.is_of(state, region, runs, dates, normal)
 
   spec earlier = before_last(runs)
   prove every it in moves {
-    it.day.amount().units == amount_on(it.day.date, state, region, runs)
+    it.day.amount(normal).units == amount_on(it.day.date, state, region, runs, normal)
   }
 
-  prove moves.sum(it => it.day.amount().units)
-    == dates.sum(date => amount_on(date, state, region, runs))
-  prove moves.sum(it => it.day.amount().units - it.change.units)
-    == dates.sum(date => amount_on(date, state, region, earlier))
+  prove moves.sum(it => it.day.amount(normal).units)
+    == dates.sum(date => amount_on(date, state, region, runs, normal))
+  prove moves.sum(it => it.day.amount(normal).units - it.change.units)
+    == dates.sum(date => amount_on(date, state, region, earlier, normal))
   prove step.covered
     == dates.count(date => figure.basis_of(state, region, runs, date).has_figure(state, region))
   prove every part: Part {
-    moved_in(part, moves) == moved_on(dates, part, state, region, runs)
+    moved_in(part, moves) == moved_on(dates, part, state, region, runs, normal)
   }
 }
 
@@ -226,14 +286,15 @@ proof fn each_step_is_of_a_run(
   region: Region,
   runs: [Forecast],
   dates: [Date],
+  normal: Daily,
   end: Size,
   limit: Int,
   at: Size,
 ) {
   require end <= runs.size and at < found.size
-  require are_last_steps(found, state, region, runs[..end], dates, limit)
+  require are_last_steps(found, state, region, runs[..end], dates, normal, limit)
 
-  claim any size in 1..=runs.size { found[at].is_of(state, region, runs[..size], dates) }
+  claim any size in 1..=runs.size { found[at].is_of(state, region, runs[..size], dates, normal) }
 
   if at < found.size - 1 {
     spec earlier = complete_end(state, region, before_last(runs[..end]))
@@ -243,6 +304,7 @@ proof fn each_step_is_of_a_run(
       region,
       runs,
       dates,
+      normal,
       earlier,
       limit - 1,
       at,
@@ -259,18 +321,19 @@ pub proof fn replies_agree(
   region: Region,
   runs: [Forecast],
   dates: [Date],
+  normal: Daily,
   a: Asked,
   b: Asked,
   i: Size,
   j: Size,
 ) {
   require forecast.is_history(state, runs) and a.end <= runs.size and b.end <= runs.size
-  require are_last_steps(a.steps, state, region, runs[..a.end], dates, a.limit)
-  require are_last_steps(b.steps, state, region, runs[..b.end], dates, b.limit)
+  require are_last_steps(a.steps, state, region, runs[..a.end], dates, normal, a.limit)
+  require are_last_steps(b.steps, state, region, runs[..b.end], dates, normal, b.limit)
   require i < a.steps.size and j < b.steps.size and a.steps[i].issued == b.steps[j].issued
 
   claim a.steps[i] == b.steps[j]
 
-  each_step_is_of_a_run(a.steps, state, region, runs, dates, a.end, a.limit, i)
-  each_step_is_of_a_run(b.steps, state, region, runs, dates, b.end, b.limit, j)
+  each_step_is_of_a_run(a.steps, state, region, runs, dates, normal, a.end, a.limit, i)
+  each_step_is_of_a_run(b.steps, state, region, runs, dates, normal, b.end, b.limit, j)
 }
