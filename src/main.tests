@@ -1378,10 +1378,16 @@ fn expect_period_as_in(archive: Archive, edit rng: random.Rng) {
   to = if is_named { archive.runs[rng.below(archive.runs.size)] } else { latest }
   (first_day, size, limit) = (1 + rng.below(6), 1 + rng.below(10), 1 + rng.below(4))
   query = "&limit={limit}" + if is_named { "&to={to.name()}" } else { "" }
-  reply = period_of(date(first_day), date(first_day + size - 1), query)
-  fields = archive.report(List.filled_by(size, at => first_day + at), to, limit)
-  expect reply.status() == if fields is none { 404 } else { 200 }
-  for (path, value) in fields else [] { expect reply.json_at(path) == value }
+
+  // A small normal lies among the figures, and a large one above them.
+  normals: List<Int?> = [none, rng.below(1 + [200_000, 2_000_000][rng.below(2)])]
+  for normal in normals {
+    given = if normal is some(units) { "&normal={DegreeDays.units(units)}" } else { "" }
+    reply = period_of(date(first_day), date(first_day + size - 1), query + given)
+    fields = archive.report(List.filled_by(size, at => first_day + at), to, normal, limit)
+    expect reply.status() == if fields is none { 404 } else { 200 }
+    for (path, value) in fields else [] { expect reply.json_at(path) == value }
+  }
 }
 
 test "a period agrees with a plain model, as runs, observations and the region change" (seed: u64) {

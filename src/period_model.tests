@@ -1,6 +1,6 @@
-// A slow, plain version of a period's report, written from its ticket. It uses none of the server's
-// code, and works out every figure from scratch, for every run. Temperatures are in hundredths of a
-// degree, amounts are in ten-thousandths, and a day is its number in January 2027.
+// A slow, plain version of a period's report, written from its tickets. It uses none of the
+// server's code, and works out every figure from scratch, for every run. Temperatures are in
+// hundredths of a degree, amounts are in ten-thousandths, and a day is its number in January 2027.
 
 pub data Issue { day: Int, hour: Int, first_day: Int, last_day: Int, members: Int }
 
@@ -87,26 +87,30 @@ fn Archive.part(self, day: Int, previous: Issue?, run: Issue) -> Text? {
   if before.day <= day < run.day and now.observed_population > 0 { "observed" } else { none }
 }
 
-fn Archive.amount_of(self, day: Int, as_of: Issue?) -> Int {
-  @figure(day, as_of else return 0)?.amount else 0
+fn Archive.amount_of(self, day: Int, as_of: Issue?, normal: Int?) -> Int? {
+  @figure(day, as_of else return normal)?.amount else normal
 }
 
-fn Archive.moved(self, day: Int, previous: Issue?, run: Issue) -> Int {
+fn Archive.sum(self, days: [Int], as_of: Issue?, normal: Int?) -> Int {
+  days.filter_map(day => @amount_of(day, as_of, normal)).sum()
+}
+
+fn Archive.moved(self, day: Int, previous: Issue?, run: Issue, normal: Int?) -> Int {
   if @part(day, previous, run) is none { return 0 }
-  @amount_of(day, run) - @amount_of(day, previous)
+  @sum([day], run, normal) - @sum([day], previous, normal)
 }
 
-fn Archive.step(self, days: [Int], previous: Issue?, run: Issue) -> Text {
+fn Archive.step(self, days: [Int], previous: Issue?, run: Issue, normal: Int?) -> Text {
   parts: List<Text> = ["revised", "newly_covered", "observed"]
   by_part = parts.map(part => {
     in_part = days.filter(day => @part(day, previous, run) == part)
-    (part, amount(in_part.sum(day => @moved(day, previous, run))))
+    (part, amount(in_part.sum(day => @moved(day, previous, run, normal))))
   })
 
   totals = object([
-    ("before", amount(days.sum(day => @amount_of(day, previous)))),
-    ("after", amount(days.sum(day => @amount_of(day, run)))),
-    ("change", amount(days.sum(day => @moved(day, previous, run)))),
+    ("before", amount(@sum(days, previous, normal))),
+    ("after", amount(@sum(days, run, normal))),
+    ("change", amount(days.sum(day => @moved(day, previous, run, normal)))),
     ("parts", object(by_part)),
   ])
 
@@ -119,13 +123,13 @@ fn Archive.step(self, days: [Int], previous: Issue?, run: Issue) -> Text {
   ])
 }
 
-fn Archive.day(self, day: Int, previous: Issue?, run: Issue) -> Text {
+fn Archive.day(self, day: Int, previous: Issue?, run: Issue, normal: Int?) -> Text {
   figure = @figure(day, run)
   object([
     ("day", date(day)),
-    ("degree_days", if figure is some(it) { amount(it.amount) } else { "null" }),
+    ("degree_days", if @amount_of(day, run, normal) is some(it) { amount(it) } else { "null" }),
     ("part", quoted(@part(day, previous, run))),
-    ("change", amount(@moved(day, previous, run))),
+    ("change", amount(@moved(day, previous, run, normal))),
     ("run", quoted(figure?.run)),
     ("observed_population", "{figure?.observed_population else 0}"),
   ])
@@ -163,18 +167,28 @@ fn Archive.arriving(self, days: [Int], to: Issue) -> (Text, Text) {
 }
 
 // Returns the JSON of each field of the reply by its path, or none if it has to be a 404.
-pub fn Archive.report(self, days: [Int], to: Issue, limit: Int) -> List<(Text, Text)>? {
+pub fn Archive.report(
+  self,
+  days: [Int],
+  to: Issue,
+  normal: Int?,
+  limit: Int,
+) -> List<(Text, Text)>? {
   complete = @runs.filter(run => run.name() <= to.name() and @is_complete(run))
   last = try complete.last()
-  steps = List.filled_by(complete.size, at => @step(days, complete.get(at - 1), complete[at]))
-  listed = days.map(day => @day(day, complete.get(complete.size - 2), last))
+  steps =
+    List.filled_by(complete.size, at => @step(days, complete.get(at - 1), complete[at], normal))
+  listed = days.map(day => @day(day, complete.get(complete.size - 2), last, normal))
   figures = days.filter_map(day => @figure(day, last))
   is_whole = figures.size == days.size
   var fields: List<(Text, Text)> = [
     ("population", "{@populations.values().sum()}"),
     ("steps", "[{steps.last_items(limit).join(",")}]"),
     ("days", "[{listed.join(",")}]"),
-    ("total", if is_whole { amount(figures.sum(it => it.amount)) } else { "null" }),
+    (
+      "total",
+      if is_whole or normal is not none { amount(@sum(days, last, normal)) } else { "null" },
+    ),
     ("settled", "{is_whole and figures.all(it => it.run is none)}"),
   ]
 
