@@ -70,6 +70,12 @@ pub fn report(
       and if result.total is some(total) { total.units == sum_of(result.days) }
   }
 
+  claim if succeeds and normal is not none { result.total is not none }
+
+  claim if succeeds and are_stored {
+    every day in result.days { day.shows_its_source(state, region, counted) }
+  }
+
   claim if succeeds and are_stored {
     result.settled == every date in dates {
       figure.basis_of(state, region, counted, date).is_settled(state, region)
@@ -97,6 +103,7 @@ pub fn report(
   }
 
   proof settled_is_right(days, state, region, counted, normal)
+  proof sources_are_shown(days, state, region, counted, normal)
   to = runs[runs.size - 1]
   arriving: Arriving? = if followed.size == runs.size {
     none

@@ -46,6 +46,35 @@ proof fn settled_is_right(
   }
 }
 
+// Whether an analyst can tell if the day has a figure of its own, even one that equals the normal.
+spec fn PeriodDay.shows_its_source(self, state: State, region: Region, runs: [Forecast]) -> Bool {
+  if figure.basis_of(state, region, runs, @day).has_figure(state, region) {
+    @run is not none or @observed_population > 0
+  } else {
+    @run is none and @observed_population == 0 and @part is none and @change == 0
+  }
+}
+
+proof fn sources_are_shown(
+  days: [PeriodDay],
+  state: State,
+  region: Region,
+  runs: [Forecast],
+  normal: Daily?,
+) {
+  claim every day in days {
+    if figure.ends_complete(state, region, runs)
+        and not runs.is_empty()
+        and day.is_of(state, region, runs, normal) {
+      day.shows_its_source(state, region, runs)
+    }
+  } by {
+    if forecast.is_history(state, runs) and not runs.is_empty() {
+      figure.no_figure_is_lost(state, region, runs, day.day)
+    }
+  }
+}
+
 spec fn sum_of(days: [PeriodDay]) -> Int {
   days.sum(day => if day.degree_days is some(amount) { amount.units } else { 0 })
 }
