@@ -38,9 +38,9 @@ def post_run(issued, celsius, names=NAMES):
         call("POST", run_path(issued) + "/temperatures", {"temperatures": piece})
 
 
-def period(limit=30):
-    days = f"first_day={day(PERIOD[0])}&last_day={day(PERIOD[-1])}"
-    return call("GET", f"/regions/all/period?model=gefs&{days}&limit={limit}")
+def period(limit=30, normal="", dates=PERIOD):
+    days = f"first_day={day(dates[0])}&last_day={day(dates[-1])}"
+    return call("GET", f"/regions/all/period?model=gefs&{days}&limit={limit}&normal={normal}")
 
 
 def check():
@@ -54,6 +54,13 @@ def check():
     assert reply["steps"][-1]["totals"]["after"] == 8 * min(RUNS + DAYS - 1, 366)
     assert reply["arriving"]["change"] == DAYS - 1
     assert timed("its last step", lambda: period(1))["steps"] == reply["steps"][-1:]
+
+    # No run reaches the second half of this period.
+    ahead = range(DAYS - 183, DAYS + 183)
+    filled = timed("a period with the largest normal", lambda: period(normal=200, dates=ahead))
+    covered = min(RUNS + DAYS - 1, 183)
+    assert filled["total"] == 8 * covered + 200 * (366 - covered)
+    assert filled["steps"][-1]["totals"]["after"] == filled["total"]
 
     for past in PAST:
         piece = [{"city": name, "day": day(past), "celsius": 12} for name in NAMES]
