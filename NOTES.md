@@ -55,6 +55,7 @@
   past and uses an observation. Any other day has no part, and doesn't change.
 - A normal isn't a figure. It stands in for a whole day, and never for one city of it. That day isn't
   covered or settled, and `arriving` compares nothing with it.
+- A normal's places are counted as they're written, so `12.50000` gets 400.
 - A period has 1 to 366 days. Its parameters are checked before its region, model and run are looked
   up. An empty `limit` gets 400, as it does in a list of runs.
 - Posting another value for a temperature or an observation corrects it. The last to arrive wins,

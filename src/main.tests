@@ -1048,6 +1048,7 @@ test "a period's parameters are checked, and then its region, model and run are 
         "{first_five_days}&normal=-1",
         "{first_five_days}&normal=200.0001",
         "{first_five_days}&normal=12.34567",
+        "{first_five_days}&normal=12.50000",
         "{first_five_days}&normal=mild",
       ] {
         expect report_on(region, "period", query).status() == 400
