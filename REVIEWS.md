@@ -1,0 +1,47 @@
+# Reviews
+
+## 2027-01-09, at d6304ca: no bug found
+
+### What was tried, on the built program
+- **Answers.** 35,000 replies to `period`, `change` and `demand` matched a model written for this
+  review, in every field. Runs came out of order, stayed incomplete, and were corrected or deleted.
+  Regions were redefined, normals came and went, and the server was killed 108 times.
+- **Input.** About 45 spellings of `normal`, odd and repeated JSON fields, numbers at and past each
+  limit, times with offsets, microseconds or a leap second, and the years 0 and 9999.
+- **Callers.** No token, a wrong one and a reader's. Repeated pieces. Eight callers deleting,
+  declaring, posting and reading one run at once. Ten kills during concurrent posts lost no accepted
+  piece, and left none half saved.
+- **Storage.** A journal that's cut short, altered or missing stops the server from starting, and so
+  does a second server on the same folder. A linked folder works.
+- **Size.** Reports on two runs of 10 million temperatures took 0.3 s. A 366-day period over 1,460
+  runs of 500 cities, 16 days and one member took 1 s, and 3 s when all but one were incomplete.
+- **Full memory.** Reports, deletions and restarts still worked at 64, 128 and 256 MB. At 64 MB, it
+  took up to three deleted runs to make room for a new one that came as a single largest piece.
+
+### For the owner to decide
+Each of these follows README.md or NOTES.md, but could hurt a user. The region has base 18, and
+cities of population 3 and 1.
+
+1. **An observation with the wrong year overwrites last year's.** A period of 2026-01-05 was settled
+   at 10.0000. Posting -2 °C for that day, meant for 2027-01-05, got 200 with `corrected` 2. The
+   total became 20.0000, still `settled`, and the old values were gone. Should correcting an old
+   observation have to be asked for?
+2. **A period can be `settled` before its last day is over.** Today may be observed, and a run may
+   be issued a day from now. At 02:26 UTC on January 9, observations of that day and a complete run
+   issued `2027-01-10T00:00:00Z` made January 9 `settled`. Should it wait for the day to end?
+3. **Adding a city takes away a settled period.** No old run is complete any more, so the period got
+   404, though all three cities were observed on its one day. It stays so until some run has the new
+   city. Should a period that's fully observed need a run?
+4. **A normal hides a lost forecast.** January 1 and 2 totaled 20.0000 with `normal=12.5`. Deleting
+   the only run that covered January 1 made it 22.5000. Observing the larger city at -2 °C that day
+   left the day at 12.5000, though that city alone gives it 15. `covered` and the day's null `run`
+   are the only signs. Should a normal stand in for a past day that's partly observed?
+5. **With a normal, a newly covered day can lower the period.** A day that's first forecast at 10
+   gives `newly_covered` -2.5000 with `normal=12.5`, and 10.0000 without. This is the open question
+   in NOTES.md.
+6. **A late repeat of a piece undoes a correction.** Posting 8 °C, then 2 °C, and then the first
+   piece again left 8 °C. Only the feed's `corrected` count shows it.
+7. **A period ignores `run=`,** which is what a demand calls `to=`. It answered for the latest run,
+   with no warning. Should an unknown parameter get 400?
+8. **A run with last year in both its issue and its days is accepted.** The change went on showing
+   the two runs before it, and the run gave a forecast to that day of last year.
