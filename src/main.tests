@@ -4,8 +4,8 @@ import random
 import tasks
 import time { Date }
 import server/scenarios {
-  Reply, TestClient, anonymous, as_user, becomes_true, consistently, kill, power_loss,
-  set_disk_fault, start, stored_rows,
+  Reply, TestClient, anonymous, as_user, becomes_true, checkpoint, consistently, kill, move_clock,
+  power_loss, set_disk_fault, start, stored_rows,
 }
 import ./before_the_limit
 import ./degree_days { DegreeDays }
@@ -1406,5 +1406,58 @@ test "a period agrees with a plain model, as runs, observations and the region c
 
       expect_period_as_in(archive, edit rng)
     }
+  })
+}
+
+fn set_clock(to: Moment) { move_clock(to - Moment.from_ms(checkpoint().at)) }
+
+fn moment(text: Str) -> Moment { time.parse(text) else panic("that's a time") }
+
+// Starts at noon on January 9, with just the region.
+fn with_north(scenario: fn()) {
+  with_server(() => {
+    set_clock(moment(issued_on(9, 12)))
+    expect feed().put("/regions/north", north).status() == 201
+    scenario()
+  })
+}
+
+fn under_key(key: Str) -> TestClient { feed().with_header("idempotency-key", key) }
+
+// A piece that gives both cities that temperature.
+fn piece_for(day: Int, celsius: Celsius) -> Text {
+  readings = ["oslo", "bergen"].map(city => reading(city, day, 0, celsius))
+  "\{\"temperatures\":[{readings.join(",")}]}"
+}
+
+fn runs_listed() -> Int { analyst().get("/models/gefs/runs").int_at("runs.size") }
+
+test "a piece that's repeated under its key is stored if its run lacks it, and undoes no correction" {
+  with_north(() => {
+    (path, piece) = ("{run_path(1)}/temperatures", piece_for(1, 8))
+    expect declare(1, 2, 1) == 201 and under_key("k1").post(path, piece).status() == 200
+    expect feed().delete(run_path(1)).status() == 204
+    expect under_key("k1").post(path, piece).status() == 404
+
+    expect declare(1, 1, 1) == 201
+    expect under_key("k1").post(path, piece).int_at("added") == 2
+    expect demand().int_at("run.received") == 2 and demand().json_at("total") == "10.0000"
+
+    expect feed().post(path, piece_for(1, 2)).int_at("corrected") == 2
+    expect under_key("k1").post(path, piece).status() == 200
+    expect demand().json_at("total") == "16.0000"
+    expect is_refused(under_key("k1").post(path, piece_for(1, 5)), 409, "key_reused")
+  })
+}
+
+test "a deleted run is declared again under its key, and a repeated deletion leaves it" {
+  with_north(() => {
+    run = run_body(date(3), date(3), 1)
+    for _ in 0..2 {
+      expect under_key("k2").put(run_path(3), run).status() == 201 and runs_listed() == 1
+      expect under_key("k3").delete(run_path(3)).status() == 204
+    }
+
+    expect runs_listed() == 1
   })
 }
