@@ -1461,3 +1461,130 @@ test "a deleted run is declared again under its key, and a repeated deletion lea
     expect runs_listed() == 1
   })
 }
+
+type Write = declaration(Shape) | piece(day: Int, cities: List<Text>, celsius: Celsius) | deletion
+
+// There are few of these, so that one often comes again.
+fn any_write(edit rng: random.Rng) -> Write {
+  day = 1 + rng.below(2)
+  cities: List<Text> = ["oslo", "bergen"]
+  match rng.below(7) {
+    0 => :deletion
+    1 | 2 => :declaration(Shape { issued: issued_on(1), first_day: 1, last_day: day, members: 1 })
+    else => :piece(day, cities[rng.below(2)..], if rng.below(2) == 0 { 2 } else { 8 })
+  }
+}
+
+fn Write.send(self, client: TestClient) -> Reply {
+  match self {
+    :declaration(run) => client.put(run_path(1), run_body(date(1), date(run.last_day), 1))
+    :piece(day, cities, celsius) => {
+      readings = cities.map(city => reading(city, day, 0, celsius)).join(",")
+      client.post("{run_path(1)}/temperatures", "\{\"temperatures\":[{readings}]}")
+    }
+    :deletion => client.delete(run_path(1))
+  }
+}
+
+// What the server should have of one run.
+data Held { run: Shape? = none, cells: Map<(Text, Text, Int, Int), F64> = Map() }
+
+fn Held.may_skip(self, write: Write) -> Bool {
+  match write {
+    :declaration(run) => @run == some(run)
+    :piece(day, cities, _) => cities.all(city => @cells.has((issued_on(1), city, day, 0)))
+    :deletion => true
+  }
+}
+
+// Makes a write that has no key, and returns its status.
+fn Held.make(edit self, write: Write) -> Int {
+  match write {
+    :declaration(run) => {
+      if @run is some(stored) {
+        return if stored == run { 200 } else { 409 }
+      }
+
+      @run = run
+      201
+    }
+    :piece(day, cities, celsius) => {
+      run = @run else return 404
+      if day > run.last_day { return 400 }
+      for city in cities { @cells[(issued_on(1), city, day, 0)] = F64(celsius) }
+      200
+    }
+    :deletion => {
+      @cells.clear()
+      if @run.take() is none { 404 } else { 204 }
+    }
+  }
+}
+
+test "whatever a feed repeats, deletes or corrects, the run holds what it was told" (seed: u64) {
+  var rng = random.new(seed), held = Held {}, writes = List<Write>(), first = Map<Int, Reply>()
+  area = Area { base: 18.0, populations: Map.of_pairs([("oslo", 3), ("bergen", 1)]) }
+  with_north(() => {
+    for _ in 0..40 {
+      write = any_write(edit rng)
+      writes.push_unique(write)
+      key = writes.find(write) else panic("it's in the list")
+      has_key = rng.below(if write is :deletion { 2 } else { 4 }) > 0
+      reply = write.send(if has_key { under_key("key-{key}") } else { feed() })
+      is_skipped = has_key and first.has(key) and held.may_skip(write)
+      expect reply.contains("x-already-done") == is_skipped
+      if is_skipped {
+        expect first.get(key) is some(it) and (it.status(), it.body) == (reply.status(), reply.body)
+      } else {
+        expect reply.status() == held.make(write)
+        if has_key and reply.status() < 400 and not first.has(key) { first[key] = reply }
+      }
+
+      if held.run is some(run) {
+        world = World { area, earlier: run, later: run, cells: held.cells }
+        expect_demand_as_in(world, "north", run)
+      } else {
+        expect runs_listed() == 0
+      }
+    }
+  })
+}
+
+// Posts a piece under a key, and then deletes its run and declares it again.
+fn piece_to_repeat() -> Write {
+  piece = Write.piece(1, ["oslo", "bergen"], 8)
+  expect declare(1, 1, 1) == 201 and piece.send(under_key("k1")).status() == 200
+  expect feed().delete(run_path(1)).status() == 204 and declare(1, 1, 1) == 201
+  piece
+}
+
+test "repeats that race a correction to a new run are stored at most once, and never undo it" {
+  with_north(() => {
+    piece = piece_to_repeat()
+    replies = simulate(only: [], () => tasks.map_index(3, task => if task == 0 {
+      Write.piece(1, ["oslo", "bergen"], 2).send(feed())
+    } else {
+      piece.send(under_key("k1"))
+    }))
+
+    expect replies.all(reply => reply.status() == 200) and demand().json_at("total") == "16.0000"
+    handled = replies.filter(reply => not reply.contains("x-already-done"))
+    expect handled.sum(reply => reply.int_at("added")) == 2
+  })
+}
+
+test "whatever fails, a piece that's repeated into a new run is kept once it's accepted" {
+  with_north(() => {
+    piece = piece_to_repeat()
+    reply = simulate(() => piece.send(under_key("k1")))
+    power_loss()
+    start([])
+    received = demand().int_at("run.received")
+    expect received == 2 or (received == 0 and reply.end is not :status(200))
+
+    // A repeat that's skipped saves nothing, so it needs no room.
+    expect piece.send(under_key("k1")).status() == 200
+    set_disk_fault(:full, optional: true)
+    expect piece.send(under_key("k1")).status() == 200 and demand().json_at("total") == "10.0000"
+  })
+}
