@@ -27,6 +27,7 @@
 12. With a normal, a period's `total` is never null, and is exactly the sum of its days.
 13. A day that has a figure of its own shows that figure, whatever the normal is. Without a normal,
     nothing stands in for a day that has none.
+14. When temperatures get 200, their run has a value for each.
 
 ## Other rules
 - A run is complete for a region when each of the region's cities has every declared day and member.

@@ -6,6 +6,7 @@ import server/http { Request, Response }
 import server/verbs { Verbs }
 import ./ensemble { Ensemble }
 import ./region { Celsius, Name }
+import ./repeat
 import ./run { RunKey }
 import ./state { database, Cell, State }
 import ./writer { Writer }
@@ -44,8 +45,29 @@ fn post_temperatures(
   issued: Moment,
   piece: ForecastPiece,
 ) -> Response {
-  database.write(request, writer.caller, (state, _) => {
-    http.json_of(200, save_temperatures(edit state, (model, issued), piece.temperatures))
+  key = (model, issued)
+  repeat.write(
+    request,
+    writer,
+    state => has_each(state, key, piece.temperatures),
+    (state, _) => http.json_of(200, save_temperatures(edit state, key, piece.temperatures)),
+  )
+}
+
+// Whether the run is stored, and has a value for each reading, though it may be a corrected one.
+spec fn has_values(state: State, key: RunKey, readings: [Reading]) -> Bool {
+  state.runs.row(key) is not none and every it in readings {
+    state.temperature((key.0, key.1, it.day, it.city), it.member) is not none
+  }
+}
+
+fn has_each(state: State, key: RunKey, readings: [Reading]) -> Bool {
+  claim result == has_values(state, key, readings)
+
+  // A deleted run's temperatures stay for a while.
+  state.runs.has(key) and readings.all(it => {
+    ensemble = state.ensembles.get((key.0, key.1, it.day, it.city)) else return false
+    ensemble.temperature_of(it.member) is not none
   })
 }
 
@@ -73,6 +95,7 @@ spec fn fits_run(state: State, key: RunKey, readings: [Reading]) -> Bool {
 // A failure may leave some of the readings in `state`, for the store to roll back.
 fn save_temperatures(edit state: State, key: RunKey, readings: [Reading]) -> Receipt {
   claim if succeeds { has_taken(state, old state, key, readings) }
+  claim if succeeds { has_values(state, key, readings) }
   claim every cell: Cell {
     (cell.0, cell.1) == key or state.ensembles.row(cell) == (old state).ensembles.row(cell)
   }

@@ -1588,3 +1588,17 @@ test "whatever fails, a piece that's repeated into a new run is kept once it's a
     expect piece.send(under_key("k1")).status() == 200 and demand().json_at("total") == "10.0000"
   })
 }
+
+test "a repeat isn't skipped for temperatures that are waiting to be removed" {
+  with_server(() => {
+    _ = post_a_large_run()
+    in_last_batch = Write.piece(1, ["city-99"], 5)
+    expect in_last_batch.send(under_key("k1")).int_at("unchanged") == 1
+    statuses = simulate(only: [], () => [
+      feed().delete(run_path(1)).status(),
+      in_last_batch.send(under_key("k1")).status(),
+    ])
+
+    expect statuses == [204, 404]
+  })
+}

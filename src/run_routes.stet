@@ -6,6 +6,7 @@ import server/http { Request, Response, SignedIn }
 import server/verbs { Verbs }
 import ./region { Name }
 import ./removal
+import ./repeat
 import ./run { Run, RunKey }
 import ./state { database, State }
 import ./writer { Writer }
@@ -27,11 +28,17 @@ fn declare(writer: Writer, request: Request, model: Name, issued: Moment, run: R
     fail error.bad_request("a run can't begin before the day of its issue", code: "day_is_past")
   }
 
-  removal.finish(writer, (model, issued))
-  database.write(request, writer.caller, (state, tx) => {
-    is_new = save_run(edit state, tx.now, (model, issued), run)
-    http.json_of(if is_new { 201 } else { 200 }, run)
-  })
+  key = (model, issued)
+  removal.finish(writer, key)
+  repeat.write(
+    request,
+    writer,
+    state => state.runs.get(key) == some(run),
+    (state, tx) => {
+      is_new = save_run(edit state, tx.now, key, run)
+      http.json_of(if is_new { 201 } else { 200 }, run)
+    },
+  )
 }
 
 // Returns whether the run is new.
@@ -47,6 +54,9 @@ fn save_run(edit state: State, now: Moment, key: RunKey, run: Run) -> Bool {
   claim state.runs.differs_only_at((old state).runs, key)
   claim identical(state, State { ..old state, runs: state.runs })
   claim if fails { identical(state, old state) }
+
+  // A new run starts with no temperatures.
+  claim if is_free and (old state).is_valid() { (old state).ensembles.count_under(key) == 0 }
 
   // The feed can't have meant a new run's first day in an earlier year, since that day was over.
   claim if succeeds and is_new {
