@@ -1602,3 +1602,42 @@ test "a repeat isn't skipped for temperatures that are waiting to be removed" {
     expect statuses == [204, 404]
   })
 }
+
+// January 2's run is declared and never posted.
+fn post_runs_around_an_outage() {
+  post_whole_run(issued_on(1), 1, 4, 8)
+  expect declare(2, 5, 1) == 201
+  post_whole_run(issued_on(3), 3, 6, 2)
+}
+
+test "the default change passes over a run that was abandoned" {
+  with_north(() => {
+    post_runs_around_an_outage()
+    reply = change_in_north()
+    expect reply.text_at("from.issued") == issued_on(1) and reply.json_at("provisional") == "true"
+    expect reply.json_at("totals")
+      == `{"before":20.0000,"after":64.0000,"change":44.0000,"parts":{"revised":12.0000,"newly_covered":32.0000,"observed":0.0000}}`
+    expect column(reply, "left_out", "reason") == "awaiting_observations awaiting_observations"
+
+    named = change_in_north("&from={issued_on(2)}")
+    expect named.json_at("totals.change") == "0.0000" and named.json_at("days") == "[]"
+  })
+}
+
+test "the default change is from the region's last complete run, or else from the run before" {
+  with_north(() => {
+    post_runs_around_an_outage()
+    original = change_in_north().body
+    for day in 2..=5 { post_members(2, "oslo", day, [5]) }
+    expect change_in_north().body == original
+
+    define("east", 18, [("oslo", 3)])
+    expect report_on("east", "change").text_at("from.issued") == issued_on(2)
+    expect before_and_after("east") == "39.0000 64.0000"
+
+    expect feed().delete(run_path(1)).status() == 204
+    expect change_in_north().text_at("from.issued") == issued_on(2)
+    expect before_and_after("north") == "39.0000 48.0000"
+    expect column(change_in_north(), "days", "population") == "3 3 3"
+  })
+}
