@@ -30,9 +30,20 @@ fn latest_issue(state: State, model: Str) -> Moment {
   issued
 }
 
-// Finds the run that the model issued just before this one.
-pub fn Forecast.previous(self, state: State) -> Forecast {
+// Finds the run that a change to this one is from, unless another is named.
+pub fn Forecast.baseline(self, state: State, region: Region) -> Forecast {
   claim if succeeds { result.model == @model and result.is_stored(state) }
+  claim if succeeds { result.issued < @issued }
+
+  // No complete run is passed over, and none gives way to an incomplete one.
+  claim every other: Forecast {
+    if other.model == @model
+        and other.issued < @issued
+        and other.is_from(state)
+        and other.is_complete(state, region) {
+      succeeds and result.is_complete(state, region) and other.issued <= result.issued
+    }
+  }
 
   earlier_runs = state.runs.all().under(@model).before((@model, @issued))
   [(_, issued)] = earlier_runs.reversed().limit(1).keys()

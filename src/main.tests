@@ -1391,19 +1391,22 @@ fn expect_period_as_in(archive: Archive, edit rng: random.Rng) {
   }
 }
 
+fn write_at_random(edit archive: Archive, edit rng: random.Rng) {
+  match (rng.below(10), rng.choice(archive.runs)) {
+    (0, _) => redefine_at_random(edit archive, edit rng)
+    (1 | 2, _) => observe_at_random(edit archive, edit rng)
+    (3, some(run)) => post_at_random(edit archive, run, edit rng)
+    (4, some(run)) => remove_run(edit archive, run.name())
+    else => issue_at_random(edit archive, edit rng)
+  }
+}
+
 test "a period agrees with a plain model, as runs, observations and the region change" (seed: u64) {
   var rng = random.new(seed), archive = Archive {}
   with_server(() => {
     redefine_at_random(edit archive, edit rng)
     for _ in 0..16 {
-      match (rng.below(10), rng.choice(archive.runs)) {
-        (0, _) => redefine_at_random(edit archive, edit rng)
-        (1 | 2, _) => observe_at_random(edit archive, edit rng)
-        (3, some(run)) => post_at_random(edit archive, run, edit rng)
-        (4, some(run)) => remove_run(edit archive, run.name())
-        else => issue_at_random(edit archive, edit rng)
-      }
-
+      write_at_random(edit archive, edit rng)
       expect_period_as_in(archive, edit rng)
     }
   })
@@ -1639,5 +1642,24 @@ test "the default change is from the region's last complete run, or else from th
     expect change_in_north().text_at("from.issued") == issued_on(2)
     expect before_and_after("north") == "39.0000 48.0000"
     expect column(change_in_north(), "days", "population") == "3 3 3"
+  })
+}
+
+test "the default change is from the run that a plain model picks" (seed: u64) {
+  var rng = random.new(seed), archive = Archive {}
+  with_server(() => {
+    redefine_at_random(edit archive, edit rng)
+    for _ in 0..16 {
+      write_at_random(edit archive, edit rng)
+      to = rng.choice(archive.runs) else continue
+      query = if archive.runs.last() == some(to) { "" } else { "&to={to.name()}" }
+      reply = change_in_north(query)
+      if archive.default_from(to) is some(from) {
+        expect reply.text_at("from.issued") == from.name()
+        expect reply.body == change_in_north("&from={from.name()}&to={to.name()}").body
+      } else {
+        expect reply.status() == 404
+      }
+    }
   })
 }

@@ -31,6 +31,12 @@ pub fn Archive.is_complete(self, run: Issue) -> Bool {
   true
 }
 
+// The run that a change to `to` is from by default.
+pub fn Archive.default_from(self, to: Issue) -> Issue? {
+  earlier = @runs.filter(run => run.name() < to.name())
+  earlier.filter(run => @is_complete(run)).last() else earlier.last()
+}
+
 fn nearest(total: Int, count: Int) -> Int { total / count + Int(2 * (total % count) >= count) }
 
 // Each city is its population and its temperatures.

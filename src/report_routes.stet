@@ -40,7 +40,7 @@ fn show_change(_: SignedIn<Text>, request: Request, name: Name, wanted: WantedRu
     region = find_region(state, name)
     later = forecast.find(state, wanted.model, wanted.to)
     earlier = if wanted.from is none {
-      later.previous(state)
+      later.baseline(state, region)
     } else {
       forecast.find(state, wanted.model, wanted.from)
     }
