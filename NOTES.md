@@ -28,6 +28,7 @@
 13. A day that has a figure of its own shows that figure, whatever the normal is. Without a normal,
     nothing stands in for a day that has none.
 14. When temperatures get 200, their run has a value for each.
+15. Once a run before `to` is complete, no incomplete run before `to` affects the default change.
 
 ## Other rules
 - A run is complete for a region when each of the region's cities has every declared day and member.

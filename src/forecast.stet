@@ -3,7 +3,7 @@ import error
 import time { Date }
 import ./ensemble { Ensemble }
 import ./region { Region }
-import ./run { Run }
+import ./run { Run, RunKey }
 import ./state { State }
 
 pub data Forecast { model: Text, issued: Moment, run: Run }
@@ -30,7 +30,8 @@ fn latest_issue(state: State, model: Str) -> Moment {
   issued
 }
 
-// Finds the run that a change to this one is from, unless another is named.
+// Finds the run that a change to this one is from, unless another is named. That's the latest one
+// before it that's complete for the region, or else the one just before it.
 pub fn Forecast.baseline(self, state: State, region: Region) -> Forecast {
   claim if succeeds { result.model == @model and result.is_stored(state) }
   claim if succeeds { result.issued < @issued }
@@ -45,10 +46,69 @@ pub fn Forecast.baseline(self, state: State, region: Region) -> Forecast {
     }
   }
 
+  // Any earlier run will do, and only a complete one is taken over a later one.
+  claim every issued: Moment {
+    if state.is_valid() and issued < @issued and state.runs.row((@model, issued)) is not none {
+      succeeds and (issued <= result.issued or result.is_complete(state, region))
+    }
+  }
+
+  just_before = @previous(state) else fail error.not_found("the model has no earlier run")
+  var earlier = just_before
+  while not earlier.has_arrived(state, region) {
+    invariant earlier.model == @model and earlier.issued < @issued and earlier.is_stored(state)
+    invariant every other: Forecast {
+      if other.model == @model
+          and other.issued < @issued
+          and other.is_from(state)
+          and other.is_complete(state, region) {
+        other.issued <= earlier.issued
+      }
+    }
+
+    earlier = earlier.previous(state) else return just_before
+  }
+
+  earlier
+}
+
+// Finds the run that the model issued just before this one.
+fn Forecast.previous(self, state: State) -> Forecast? {
+  claim if result is some(it) {
+    it.model == @model and it.issued < @issued and it.is_stored(state)
+  }
+
+  claim every issued: Moment {
+    if issued < @issued and state.runs.row((@model, issued)) is not none {
+      result is some(it) and issued <= it.issued
+    }
+  }
+
   earlier_runs = state.runs.all().under(@model).before((@model, @issued))
-  [(_, issued)] = earlier_runs.reversed().limit(1).keys()
-    else fail error.not_found("the model has no earlier run")
-  find(state, @model, issued)
+  spec rows = earlier_runs.plan.rows
+  prove every key: RunKey {
+    if rows.get(key) is not none { key.0 == @model }
+  }
+
+  prove every key: RunKey {
+    if rows.get(key) is not none { key.1 < @issued }
+  }
+
+  prove every issued: Moment {
+    if issued < @issued and state.runs.row((@model, issued)) is not none {
+      rows.get((@model, issued)) is not none
+    }
+  }
+
+  keys = earlier_runs.reversed().limit(1).keys()
+  prove every key in keys { rows.get(key) is not none }
+  prove every key: RunKey {
+    if rows.get(key) is not none { keys.size == 1 and key <= keys[0] }
+  }
+
+  [(_, issued)] = keys else return none
+  run = state.runs.get((@model, issued)) else panic("a run that was listed is stored")
+  Forecast { model: @model, issued, run }
 }
 
 // Whether these are runs of a store that has kept its rules, oldest first.
