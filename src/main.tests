@@ -1663,3 +1663,28 @@ test "the default change is from the run that a plain model picks" (seed: u64) {
     }
   })
 }
+
+fn refuses_parameter(reply: Reply, name: Str) -> Bool {
+  reply.status() == 400
+    and reply.text_at("field") == name
+    and reply.text_at("message").contains(name)
+}
+
+test "a parameter that a route doesn't take is refused by name, and nothing is removed" {
+  with_north(() => {
+    post_runs_around_an_outage()
+    first = "2027-01-01T00:00:00Z"
+    expect refuses_parameter(demand("&to={first}"), "to")
+    expect refuses_parameter(period("&run={first}"), "run")
+    expect refuses_parameter(period("&normals=12.5"), "normals")
+    expect refuses_parameter(change_in_north("&normal="), "normal")
+    expect refuses_parameter(analyst().get("/models/gefs/runs?limt=1"), "limt")
+    expect refuses_parameter(feed().delete("{run_path(1)}?dry_run=1"), "dry_run")
+    expect runs_listed() == 3
+
+    expect refuses_parameter(report_on("south", "demand", "&to={first}"), "to")
+    expect anonymous().get("/regions/north/demand?model=gefs&to={first}").status() == 401
+    expect demand("&run=").status() == 200 and demand("&run=").body == demand().body
+    expect anonymous().get("/healthz?probe=1").status() == 200
+  })
+}
