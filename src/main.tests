@@ -5,7 +5,7 @@ import tasks
 import time { Date }
 import server/scenarios {
   Reply, TestClient, anonymous, as_user, becomes_true, checkpoint, consistently, kill, move_clock,
-  power_loss, set_disk_fault, start, stored_rows,
+  power_loss, served_routes, set_disk_fault, start, stored_rows,
 }
 import ./before_the_limit
 import ./degree_days { DegreeDays }
@@ -1686,5 +1686,66 @@ test "a parameter that a route doesn't take is refused by name, and nothing is r
     expect anonymous().get("/regions/north/demand?model=gefs&to={first}").status() == 401
     expect demand("&run=").status() == 200 and demand("&run=").body == demand().body
     expect anonymous().get("/healthz?probe=1").status() == 200
+  })
+}
+
+// The parameters that README.md gives each route.
+table documented_parameters(method: Str, pattern: Str) -> List<Text> {
+  "GET" | "/models/:model/runs"   => ["limit", "cursor"]
+  "GET" | "/regions/:name/demand" => ["model", "run"]
+  "GET" | "/regions/:name/change" => ["model", "from", "to"]
+  "GET" | "/regions/:name/period" => ["model", "first_day", "last_day", "to", "limit", "normal"]
+  _     | _                       => []
+}
+
+// A body with which the route would change what's stored.
+table effective_body(method: Str, pattern: Str) -> Text {
+  "PUT"  | "/regions/:name"              => north.replace("18.00", "12")
+  "PUT"  | "/models/:model/runs/:issued" => run_body(date(4), date(4), 1)
+  "POST" | "/observations"               => `{"observations":[{"city":"oslo","day":"2027-01-01","celsius":5}]}`
+  "POST" | _                             => piece_for(3, -20)
+  _      | _                             => ""
+}
+
+// The route's paths for things that are stored, that aren't, and that couldn't be.
+fn paths_for(pattern: Str) -> List<Text> {
+  [
+    ("north", "gefs", issued_on(3)),
+    ("south", "icon", issued_on(4)),
+    ("North", "GEFS", "yesterday"),
+  ].map(((name, model, issued)) => {
+    pattern.replace(":name", name).replace(":model", model).replace(":issued", issued)
+  })
+}
+
+test "every route takes its own parameters and refuses any other, once the token has passed" {
+  with_north(() => {
+    post_runs_around_an_outage()
+    stored = stored_rows()
+    routes = served_routes().filter(route => route.1 != "/healthz")
+    expect routes.size >= 10
+    var names: List<Text> = ["dry_run", "Model", "run[]", "name", "issued", "correct_old"]
+    for (method, pattern) in routes {
+      for name in documented_parameters(method, pattern) { names.push_unique(name) }
+    }
+
+    for (method, pattern) in routes {
+      (own, body) = (documented_parameters(method, pattern), effective_body(method, pattern))
+      for path in paths_for(pattern) {
+        for name in names {
+          for value in ["", "=", "=1"] {
+            reply = feed().call(method, "{path}?{name.percent_encode()}{value}", body)
+            expect own.has(name) or refuses_parameter(reply, name)
+            expect reply.contains("unknown_parameter") == not own.has(name)
+          }
+        }
+
+        expect anonymous().call(method, "{path}?dry_run=1", body).status() == 401
+        expect analyst().call(method, "{path}?dry_run=1", body).status()
+          == if method == "GET" { 400 } else { 403 }
+      }
+    }
+
+    expect stored_rows() == stored
   })
 }
