@@ -64,7 +64,8 @@
   even within one piece, so order matters for corrections alone.
 - An observation can't be removed, and stays when a run is deleted.
 - Redefining a region changes its reports on old runs too. Both runs always use the same definition.
-- A report ignores an empty `run`, `from` or `to`, and any parameter that it doesn't know.
+- A report ignores an empty `run`, `from` or `to`.
+- Of several parameters that a route doesn't take, the reply names the first.
 - The latest run is the last one issued, and not the last to arrive.
 - To change a run's days or members, delete it and post it again. Declaring it waits until its old
   temperatures are gone, and gets 409 `being_removed` if someone deletes it at that very moment.

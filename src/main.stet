@@ -9,6 +9,7 @@ import server/config
 import server/http
 import server/saved_state
 import ./feed_routes
+import ./parameters
 import ./region_routes
 import ./report_routes
 import ./run_routes
@@ -59,6 +60,7 @@ fn main() {
         http.coded_errors,
         add_routes,
         store: database.upkeep(),
+        order: parameters.Checked {},
       )
     })
   }

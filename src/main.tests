@@ -1240,8 +1240,8 @@ test "a normal fills out just the days that have no figure, and isn't stored" {
     expect column(beyond, "steps", "covered") == "0 0" and beyond.json_at("total") == "0.0003"
 
     for query in ["&normal=12.5", "&normal=mild"] {
-      expect demand(query).body == demand().body
-      expect change_in_north(query).body == change_in_north().body
+      expect refuses_parameter(demand(query), "normal")
+      expect refuses_parameter(change_in_north(query), "normal")
     }
   })
 }
@@ -1747,5 +1747,16 @@ test "every route takes its own parameters and refuses any other, once the token
     }
 
     expect stored_rows() == stored
+  })
+}
+
+test "a parameter is known by its decoded name, and an unknown one comes before other faults" {
+  with_north(() => {
+    post_runs_around_an_outage()
+    expect demand("&r%75n={issued_on(1)}&&").text_at("run.issued") == issued_on(1)
+    expect is_refused(demand("&=5"), 400, "unknown_parameter")
+    expect refuses_parameter(analyst().get("/regions/north/demand?modle=gefs"), "modle")
+    expect refuses_parameter(feed().post("/observations?force", "\{"), "force")
+    expect feed().get("/region/north?force").status() == 404
   })
 }
