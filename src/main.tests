@@ -1760,3 +1760,51 @@ test "a parameter is known by its decoded name, and an unknown one comes before 
     expect feed().get("/region/north?force").status() == 404
   })
 }
+
+fn observe_saying(correct_old: Bool, observations: [Text]) -> Reply {
+  body = "\{\"observations\":[{observations.join(",")}],\"correct_old\":{correct_old}}"
+  feed().post("/observations", body)
+}
+
+fn in_both(day: Str, celsius: Celsius) -> List<Text> {
+  [observation("oslo", day, celsius), observation("bergen", day, celsius)]
+}
+
+fn is_old_observation(reply: Reply) -> Bool { is_refused(reply, 409, "old_observation") }
+
+test "an observation with last year's date overwrites an old one only if the feed says so" {
+  with_north(() => {
+    (issued, old_day) = ("2026-01-06T00:00:00Z", "2026-01-05")
+    expect declare_days(issued, "2026-01-06", "2026-01-06").status() == 201
+    readings = piece_for(6, 8).replace("2027", "2026")
+    expect feed().post("{path_of(issued)}/temperatures", readings).status() == 200
+    expect observe(in_both(old_day, 8)).status() == 200
+    settled = period_of(old_day, old_day)
+    expect settled.json_at("settled") == "true" and settled.json_at("total") == "10.0000"
+
+    piece = in_both(old_day, -2) + in_both(date(5), -2)
+    refusal = observe(piece)
+    expect is_old_observation(refusal) and period_of(old_day, old_day).body == settled.body
+    expect refusal.text_at("message").contains("oslo on 2026-01-05")
+
+    expect observe_saying(true, piece).body == `{"added":2,"corrected":2,"unchanged":0}`
+    expect period_of(old_day, old_day).json_at("total") == "20.0000"
+    expect observe(piece).body == `{"added":0,"corrected":0,"unchanged":4}`
+  })
+}
+
+test "a day is old after 300 days, and just the value that a piece leaves there counts" {
+  with_north(() => {
+    (old_day, recent_day) = ("2026-03-14", "2026-03-15")
+    (stored, changed) = (observation("oslo", old_day, 8), observation("oslo", old_day, 2))
+    expect observe([stored, observation("oslo", recent_day, 8)]).status() == 200
+    expect observe([observation("oslo", recent_day, 2)]).status() == 200
+    expect is_old_observation(observe([changed]))
+    expect is_old_observation(observe_saying(false, [changed]))
+    expect is_refused(observe([changed, observation("oslo", date(10), 2)]), 400, "in_the_future")
+    expect observe([changed, stored]).status() == 200
+    added = [observation("bergen", old_day, 8), observation("bergen", old_day, 2)]
+    expect observe(added).status() == 200
+    expect observe([stored, added[1]]).int_at("unchanged") == 2
+  })
+}
