@@ -146,11 +146,12 @@ fn save_temperatures(edit state: State, key: RunKey, readings: [Reading]) -> Rec
 
 data Observation { city: Name, day: Date, celsius: Celsius }
 type Observations = List<Observation> where it.size <= max_piece_size
-data ObservedPiece is Json { observations: Observations }
+data ObservedPiece is Json { observations: Observations, correct_old: Bool = false }
 
 fn post_observations(writer: Writer, request: Request, piece: ObservedPiece) -> Response {
   database.write(request, writer.caller, (state, tx) => {
-    http.json_of(200, save_observations(edit state, time.date(tx.now), piece.observations))
+    today = time.date(tx.now)
+    http.json_of(200, save_observations(edit state, today, piece.observations, piece.correct_old))
   })
 }
 
@@ -168,10 +169,26 @@ spec fn has_observed(state: State, before: State, observations: [Observation]) -
   }
 }
 
+spec fn is_old(day: Date, today: Date) -> Bool { day.day_number() + 300 < today.day_number() }
+
 // A failure may leave some of the observations in `state`, for the store to roll back.
-fn save_observations(edit state: State, today: Date, observations: [Observation]) -> Receipt {
+fn save_observations(
+  edit state: State,
+  today: Date,
+  observations: [Observation],
+  correct_old: Bool,
+) -> Receipt {
   claim succeeds == every observation in observations { observation.day <= today }
   claim if succeeds { has_observed(state, old state, observations) }
+
+  // An old day's stored observation changes only when the feed asks for that.
+  claim if succeeds and not correct_old {
+    every key: (Date, Text) {
+      if is_old(key.0, today) and (old state).observations.row(key) is some(was) {
+        state.observations.row(key) == some(was)
+      }
+    }
+  }
 
   var receipt = Receipt {}
   for at, observation in observations {

@@ -1808,3 +1808,57 @@ test "a day is old after 300 days, and just the value that a piece leaves there 
     expect observe([stored, added[1]]).int_at("unchanged") == 2
   })
 }
+
+// Days are numbered from 1970. Most are near the line between old and recent, or near today.
+fn observed_at_random(today: Int, edit rng: random.Rng) -> ((Text, Int), Celsius) {
+  ages = [365, 302, 301, 301, 300, 299, 0, rng.below(3) - 1]
+  key = (model_cities[rng.below(2)], today - ages[rng.below(ages.size)])
+  (key, if rng.below(2) == 0 { 2 } else { 8 })
+}
+
+fn as_observations(values: [((Text, Int), Celsius)]) -> List<Text> {
+  values.map((((city, day), celsius)) => observation(city, "{Date.from_day_number(day)}", celsius))
+}
+
+test "an old day's observation changes only when the feed asks, as the days go by" (seed: u64) {
+  var rng = random.new(seed), stored = Map<(Text, Int), Celsius>()
+  var today = 20_800 + rng.below(800)
+  with_server(() => {
+    for _ in 0..30 {
+      today += Int(rng.below(6) == 0)
+      set_clock(Date.from_day_number(today).start_of_day() + [0s, 12h, 24h - 1s][rng.below(3)])
+      piece = List.filled_by(1 + rng.below(5), _ => observed_at_random(today, edit rng))
+      var after = copy stored
+      for (key, celsius) in piece { after[key] = celsius }
+      lost = stored.keys().filter(key => today - key.1 > 300 and after.get(key) != stored.get(key))
+
+      word = rng.below(3)
+      sent = as_observations(piece)
+      reply = if word == 0 { observe(sent) } else { observe_saying(word == 1, sent) }
+      if piece.any(((key, _)) => key.1 > today) {
+        expect is_refused(reply, 400, "in_the_future")
+      } else if word != 1 and not lost.is_empty() {
+        expect is_old_observation(reply) and lost.any(((city, day)) => {
+          reply.text_at("message").contains("{city} on {Date.from_day_number(day)}")
+        })
+      } else {
+        expect reply.status() == 200
+        stored = after
+      }
+
+      everything = as_observations(stored.map((key, celsius) => (key, celsius)))
+      expect observe(everything).int_at("unchanged") == stored.size
+      expect stored_rows("observations").size == stored.size
+    }
+  })
+}
+
+test "of feeds that give an old day different values at once, just the first is accepted" {
+  with_north(() => {
+    pieces = [2, 5, 8].map(it => [observation("oslo", "2026-01-05", Celsius.units(it * 100))])
+    replies = simulate(only: [], () => tasks.map_index(3, at => observe(pieces[at])))
+    expect replies.count(reply => is_old_observation(reply)) == 2
+    accepted = replies.find_where(reply => reply.status() == 200)
+    expect accepted is some(at) and observe(pieces[at]).int_at("unchanged") == 1
+  })
+}
