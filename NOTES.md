@@ -29,6 +29,8 @@
     nothing stands in for a day that has none.
 14. When temperatures get 200, their run has a value for each.
 15. Once a run before `to` is complete, no incomplete run before `to` affects the default change.
+16. An old day's stored observation changes only when the feed asks for that. A day is old if it's
+    more than 300 days before today's UTC date.
 
 ## Other rules
 - A run is complete for a region when each of the region's cities has every declared day and member.
@@ -60,8 +62,9 @@
 - A normal's places are counted as they're written, so `12.50000` gets 400.
 - A period has 1 to 366 days. Its parameters are checked before its region, model and run are looked
   up. An empty `limit` gets 400, as it does in a list of runs.
-- Posting another value for a temperature or an observation corrects it. The last to arrive wins,
-  even within one piece, so order matters for corrections alone.
+- Posting another value for a temperature or an observation corrects it, though an old day's
+  observation takes `correct_old`. The last to arrive wins, even within one piece, so order matters
+  for corrections alone.
 - An observation can't be removed, and stays when a run is deleted.
 - Redefining a region changes its reports on old runs too. Both runs always use the same definition.
 - A report ignores an empty `run`, `from` or `to`.

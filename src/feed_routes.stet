@@ -16,6 +16,10 @@ const max_piece_size = 10_000
 
 const max_city_days_in_run = 100_000
 
+// An older day's observation is corrected only on request. This is under a year, to catch a
+// mistyped one.
+const max_days_to_correct = 300
+
 pub fn add_routes(edit router: http.Router<Text>) {
   router.with(http.Options { max_body: 2 << 20, cpu: 1s }, group => {
     group.write("POST /models/:model/runs/:issued/temperatures", post_temperatures)
@@ -156,6 +160,8 @@ fn post_observations(writer: Writer, request: Request, piece: ObservedPiece) -> 
 }
 
 spec fn last_observed(observations: [Observation], key: (Date, Text)) -> Celsius? {
+  claim (result is not none) == any it in observations { (it.day, it.city) == key }
+
   last = observations.last() else return none
   if (last.day, last.city) == key { return last.celsius }
   last_observed(observations[..observations.size - 1], key)
@@ -171,6 +177,18 @@ spec fn has_observed(state: State, before: State, observations: [Observation]) -
 
 spec fn is_old(day: Date, today: Date) -> Bool { day.day_number() + 300 < today.day_number() }
 
+// Whether the piece would leave that stored observation of an old day with another value.
+spec fn alters_old(
+  before: State,
+  today: Date,
+  observations: [Observation],
+  key: (Date, Text),
+) -> Bool {
+  is_old(key.0, today)
+    and before.observations.row(key) is some(was)
+    and last_observed(observations, key) != some(was)
+}
+
 // A failure may leave some of the observations in `state`, for the store to roll back.
 fn save_observations(
   edit state: State,
@@ -178,7 +196,13 @@ fn save_observations(
   observations: [Observation],
   correct_old: Bool,
 ) -> Receipt {
-  claim succeeds == every observation in observations { observation.day <= today }
+  spec are_past = every observation in observations { observation.day <= today }
+  spec is_unasked = not correct_old and any it in observations {
+    alters_old(old state, today, observations, (it.day, it.city))
+  }
+
+  claim succeeds == (are_past and not is_unasked)
+  claim (fails error.Error { code: "old_observation", .. }) == (are_past and is_unasked)
   claim if succeeds { has_observed(state, old state, observations) }
 
   // An old day's stored observation changes only when the feed asks for that.
@@ -190,8 +214,11 @@ fn save_observations(
     }
   }
 
+  before = copy state
   var receipt = Receipt {}
   for at, observation in observations {
+    invariant has_observed(state, old state, observations[..at])
+
     // Today in UTC may be over already, in the far east.
     if observation.day > today {
       fail error.bad_request("observations[{at}] is for a day to come", code: "in_the_future")
@@ -202,5 +229,36 @@ fn save_observations(
     state.observations.put(key, observation.celsius)
   }
 
+  // This comes last, since only the value that a piece leaves counts, and other faults come first.
+  if not correct_old and first_old_altered(before, state, today, observations) is some(altered) {
+    fail old_observation(altered)
+  }
+
   receipt
+}
+
+fn first_old_altered(
+  before: State,
+  after: State,
+  today: Date,
+  observations: [Observation],
+) -> Observation? {
+  claim if has_observed(after, before, observations) {
+    (result is not none)
+      == any it in observations { alters_old(before, today, observations, (it.day, it.city)) }
+  }
+
+  observations.first_where(it => {
+    time.days_between(it.day, today) > max_days_to_correct
+      and before.observations.get((it.day, it.city)) is some(was)
+      and after.observations.get((it.day, it.city)) != some(was)
+  })
+}
+
+fn old_observation(observation: Observation) -> error.Error {
+  error.with_sentence(
+    error.conflict("an old day's observation would change", code: "old_observation"),
+    `the observation of {city} on {day} is over 300 days old, so changing it takes correct_old`,
+    [("city", observation.city), ("day", "{observation.day}")],
+  )
 }

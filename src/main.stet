@@ -2,6 +2,8 @@
 // changed from one model run to the next. NOTES.md has the rules that must always hold.
 
 import cores
+import error
+import json
 import settings
 import system
 import server/auth
@@ -36,6 +38,15 @@ fn sign_in(
   auth.by_token(request.bearer(), readers)
 }
 
+// A failure's own message is logged, so one that quotes a feed has a sentence for the reply alone.
+fn error_reply(request: http.Request, failure: error.Error) -> http.Response {
+  (sentence, values) = failure.sentence() else return http.coded_errors(request, failure)
+  var message = sentence
+  for (name, value) in values { message = message.replace("\{{name}}", value) }
+  body = json.object().put("error", http.error_code(request, failure)).put("message", message)
+  http.json(failure.status, body.finish())
+}
+
 fn main() {
   system.private_file_modes()
   host = settings.host("HOST") else "127.0.0.1"
@@ -57,7 +68,7 @@ fn main() {
         port,
         http_config,
         request => sign_in(request, writers, readers),
-        http.coded_errors,
+        error_reply,
         add_routes,
         store: database.upkeep(),
         order: parameters.Checked {},
