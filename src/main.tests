@@ -1862,3 +1862,19 @@ test "of feeds that give an old day different values at once, just the first is 
     expect accepted is some(at) and observe(pieces[at]).int_at("unchanged") == 1
   })
 }
+
+test "a period isn't settled until its last day is over" {
+  with_north(() => {
+    expect observe(in_both(date(8), 8) + in_both(date(9), 8)).status() == 200
+    post_whole_run(issued_on(10), 10, 10, 8)
+    expect period_of(date(8), date(8)).json_at("settled") == "true"
+    early = period_of(date(8), date(9))
+    expect early.json_at("total") == "20.0000" and early.json_at("settled") == "false"
+
+    set_clock(moment(issued_on(10)) - 1s)
+    expect period_of(date(8), date(9)).body == early.body
+    set_clock(moment(issued_on(10)))
+    expect period_of(date(8), date(9)).body
+      == early.body.replace(`"settled":false`, `"settled":true`)
+  })
+}
