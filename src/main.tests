@@ -1373,6 +1373,11 @@ fn redefine_at_random(edit archive: Archive, edit rng: random.Rng) {
   archive.populations = area.populations
 }
 
+fn expect_fields(reply: Reply, fields: List<(Text, Text)>?) {
+  expect reply.status() == if fields is none { 404 } else { 200 }
+  for (path, value) in fields else [] { expect reply.json_at(path) == value }
+}
+
 fn expect_period_as_in(archive: Archive, edit rng: random.Rng) {
   latest = archive.runs.last() else return
   is_named = rng.below(2) == 0
@@ -1385,9 +1390,8 @@ fn expect_period_as_in(archive: Archive, edit rng: random.Rng) {
   for normal in normals {
     given = if normal is some(units) { "&normal={DegreeDays.units(units)}" } else { "" }
     reply = period_of(date(first_day), date(first_day + size - 1), query + given)
-    fields = archive.report(List.filled_by(size, at => first_day + at), to, normal, limit)
-    expect reply.status() == if fields is none { 404 } else { 200 }
-    for (path, value) in fields else [] { expect reply.json_at(path) == value }
+    days = List.filled_by(size, at => first_day + at)
+    expect_fields(reply, archive.report(days, to, normal, limit))
   }
 }
 
@@ -1876,5 +1880,34 @@ test "a period isn't settled until its last day is over" {
     set_clock(moment(issued_on(10)))
     expect period_of(date(8), date(9)).body
       == early.body.replace(`"settled":false`, `"settled":true`)
+  })
+}
+
+test "a period agrees with a plain model while its days go by, and feeds are early" (seed: u64) {
+  var rng = random.new(seed), archive = Archive {}
+  with_server(() => {
+    redefine_at_random(edit archive, edit rng)
+    for today in 1..=5 {
+      archive.today = today
+      set_clock(moment(issued_on(today)) + [0s, 12h, 24h - 1m][rng.below(3)])
+      for city in model_cities {
+        if rng.below(8) == 0 { continue }
+        expect observe([observation(city, date(today), 8)]).status() == 200
+        archive.observed[(city, today)] = 800
+      }
+
+      // Tomorrow's run comes as early as it may.
+      day = today + 1
+      run = Issue { day, hour: 0, first_day: day, last_day: day, members: 1 }
+      expect declare(day, day, 1) == 201
+      archive.runs.push(run)
+      post_at_random(edit archive, run, edit rng)
+      for last_day in max(today - 1, 1)..=day {
+        first_day = 1 + rng.below(last_day)
+        reply = period_of(date(first_day), date(last_day))
+        days = List.filled_by(last_day - first_day + 1, at => first_day + at)
+        expect_fields(reply, archive.report(days, run, none, 10))
+      }
+    }
   })
 }

@@ -45,6 +45,7 @@ pub fn report(
   dates: [Date],
   normal: Daily?,
   limit: steps.Limit,
+  now: Moment,
 ) -> Period {
   // Apart from `arriving`, the reply depends only on the runs up to the last complete one.
   spec are_stored = forecast.is_history(state, runs)
@@ -80,6 +81,11 @@ pub fn report(
     result.settled == every date in dates {
       figure.basis_of(state, region, counted, date).is_settled(state, region)
     }
+  }
+
+  // Nobody is told to pay out on a day that isn't over.
+  claim if succeeds and result.settled {
+    every date in dates { date.start_of_day() + 24h <= now }
   }
 
   claim if succeeds and are_stored {

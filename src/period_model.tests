@@ -15,6 +15,7 @@ pub data Archive {
   runs: List<Issue> = [],  // oldest first
   cells: Map<(Text, Text, Int, Int), Int> = Map(),
   observed: Map<(Text, Int), Int> = Map(),
+  today: Int = 60,  // A scene begins on March 1.
 }
 
 fn Archive.members(self, run: Issue, city: Str, day: Int) -> List<Int?> {
@@ -187,6 +188,7 @@ pub fn Archive.report(
   listed = days.map(day => @day(day, complete.get(complete.size - 2), last, normal))
   figures = days.filter_map(day => @figure(day, last))
   is_whole = figures.size == days.size
+  is_over = days[days.size - 1] < @today
   var fields: List<(Text, Text)> = [
     ("population", "{@populations.values().sum()}"),
     ("steps", "[{steps.last_items(limit).join(",")}]"),
@@ -195,7 +197,7 @@ pub fn Archive.report(
       "total",
       if is_whole or normal is not none { amount(@sum(days, last, normal)) } else { "null" },
     ),
-    ("settled", "{is_whole and figures.all(it => it.run is none)}"),
+    ("settled", "{is_over and is_whole and figures.all(it => it.run is none)}"),
   ]
 
   if @is_complete(to) { return fields + [("arriving", "null")] }

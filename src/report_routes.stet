@@ -71,9 +71,10 @@ fn show_period(_: SignedIn<Text>, request: Request, name: Str, wanted: WantedPer
   }
 
   dates = wanted.first_day.through(wanted.last_day)
+  now = Clock.now()
   database.read(request, state => {
     region = find_region(state, name)
     to = forecast.find(state, wanted.model, wanted.to)
-    period.report(state, region, to.history(state), dates, wanted.normal, wanted.limit)
+    period.report(state, region, to.history(state), dates, wanted.normal, wanted.limit, now)
   })
 }
