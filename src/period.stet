@@ -30,7 +30,7 @@ pub data Period {
   steps: List<Step>,
   days: List<PeriodDay>,  // as of the last step
   total: DegreeDays?,
-  settled: Bool,  // whether every day uses every city's observation
+  settled: Bool,  // whether every day is over, and uses every city's observation
   arriving: Arriving?,
 }
 
@@ -80,6 +80,7 @@ pub fn report(
   claim if succeeds and are_stored {
     result.settled == every date in dates {
       figure.basis_of(state, region, counted, date).is_settled(state, region)
+        and date < time.date(now)
     }
   }
 
@@ -128,7 +129,7 @@ pub fn report(
     steps: trail.steps,
     days,
     total: total_of(days),
-    settled: days.all(day => day.observed_population == population),
+    settled: days.all(day => day.observed_population == population and day.day < time.date(now)),
     arriving,
   }
 }

@@ -71,6 +71,8 @@ fn show_period(_: SignedIn<Text>, request: Request, name: Str, wanted: WantedPer
   }
 
   dates = wanted.first_day.through(wanted.last_day)
+
+  // The clock is read first, so that data from before midnight is never judged as of after it.
   now = Clock.now()
   database.read(request, state => {
     region = find_region(state, name)
