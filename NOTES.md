@@ -1,10 +1,7 @@
 # Notes
 
 ## Open questions about the spec
-- With a normal, how much does a newly covered day move its step? The ticket has `before` include
-  the normal, and leaves "the rest of the reply" as it was, where such a day counts in full. Both
-  can't hold while the parts add up (rules 1 and 9), and none of its cases shows such a step. So the
-  day's `change`, and its share of `newly_covered`, is its figure less the normal.
+None.
 
 ## Rules that must always hold
 1. The parts of a change add up exactly to the whole, and each day is in just one part.

@@ -1,5 +1,8 @@
 # Reviews
 
+Each review describes the program as it was then. The owner has since decided items 1, 2, 5, 7, 9
+and 10, and README.md and NOTES.md say what holds now.
+
 ## 2027-01-09, at d6304ca: no bug found
 
 ### What was tried, on the built program
