@@ -11,11 +11,12 @@ from decimal import Decimal
 TOKEN = "feed-token-0123456789"
 
 
-def call(method, path, body=None):
+def call(method, path, body=None, key=None):
+    headers = {"authorization": f"Bearer {TOKEN}", "content-type": "application/json"}
     request = urllib.request.Request(
         os.environ["URL"] + path,
         data=None if body is None else json.dumps(body).encode(),
-        headers={"authorization": f"Bearer {TOKEN}", "content-type": "application/json"},
+        headers=headers if key is None else headers | {"idempotency-key": key},
         method=method,
     )
     with urllib.request.urlopen(request, timeout=60) as reply:

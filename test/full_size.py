@@ -71,6 +71,47 @@ def observe_the_largest_piece():
     assert call("POST", "/observations", {"observations": piece[1:]})["added"] == PIECE_SIZE
 
 
+def correct_the_largest_old_piece():
+    def post(values, **word):
+        piece = [
+            {"city": f"{n:064}", "day": "2020-01-01", "celsius": celsius}
+            for n, celsius in enumerate(values)
+        ]
+        return call("POST", "/observations", {"observations": piece} | word)
+
+    assert post([-99.99] * PIECE_SIZE)["added"] == PIECE_SIZE
+    last_differs = [-99.99] * (PIECE_SIZE - 1) + [5]
+    try:
+        timed("refusing an old correction", lambda: post(last_differs))
+        sys.exit("an old observation was overwritten")
+    except urllib.error.HTTPError as refusal:
+        assert f"{PIECE_SIZE - 1:064} on 2020-01-01" in json.load(refusal)["message"]
+
+    assert post(last_differs, correct_old=True)["corrected"] == 1
+
+
+def repeat_the_largest_piece():
+    """Each temperature is in an ensemble of its own, of the largest size."""
+    path = run_path(0).replace("gefs", "repeated")
+    cells = itertools.product([f"{n:064}" for n in range(PIECE_SIZE // 100)], range(100))
+    piece = [{"city": city, "day": day(lead), "member": 199, "celsius": 5} for city, lead in cells]
+
+    def declare():
+        call("PUT", path, {"first_day": day(0), "last_day": day(99), "members": 200}, key="run")
+
+    def post(temperatures, key=None):
+        return call("POST", path + "/temperatures", {"temperatures": temperatures}, key)
+
+    declare()
+    first = post(piece, "piece")
+    assert timed("a repeat that's skipped", lambda: post(piece, "piece")) == first
+    call("DELETE", path)
+    declare()
+    post(piece[:-1])
+    again = timed("a repeat that's stored", lambda: post(piece, "piece"))
+    assert again == {"added": 1, "corrected": 0, "unchanged": PIECE_SIZE - 1}, again
+
+
 def fill_to_the_limit_and_remove():
     def post(places):
         piece = [{"city": f"c{n}", "day": day(1), "member": 0, "celsius": 5} for n in places]
@@ -103,6 +144,8 @@ try:
     timed("restarting", lambda: wait_until_up(server))
     check()
     observe_the_largest_piece()
+    correct_the_largest_old_piece()
+    repeat_the_largest_piece()
     fill_to_the_limit_and_remove()
 finally:
     server.kill()

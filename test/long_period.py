@@ -43,6 +43,10 @@ def period(limit=30, normal="", dates=PERIOD):
     return call("GET", f"/regions/all/period?model=gefs&{days}&limit={limit}&normal={normal}")
 
 
+def change():
+    return call("GET", "/regions/all/change?model=gefs")
+
+
 def check():
     define(NAMES)
     with ThreadPoolExecutor(4) as feeds:
@@ -67,7 +71,11 @@ def check():
         call("POST", "/observations", {"observations": piece})
     assert timed("a period with its observations", period)["total"] == 6 * len(PAST) + 8 * DAYS
 
+    post_run(2, 9, [])
+    assert change()["from"]["issued"].startswith(day(0))
+
     define(NAMES[:-1] + ["new"])
+    assert timed("a change with no complete run", change)["from"]["issued"].startswith(day(1))
     try:
         timed("a period with no complete run", period)
         sys.exit("a run that lacks a city made a step")
