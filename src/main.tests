@@ -5,7 +5,7 @@ import tasks
 import time { Date }
 import server/scenarios {
   Reply, TestClient, anonymous, as_user, becomes_true, checkpoint, consistently, kill, move_clock,
-  power_loss, served_routes, set_disk_fault, start, stored_rows,
+  power_loss, served_routes, set_disk_fault, start, stored_rows, wait,
 }
 import ./before_the_limit
 import ./degree_days { DegreeDays }
@@ -1909,5 +1909,23 @@ test "a period agrees with a plain model while its days go by, and feeds are ear
         expect_fields(reply, archive.report(days, run, none, 10))
       }
     }
+  })
+}
+
+test "a repeat isn't skipped for temperatures that a twin has yet to get onto the disk" {
+  with_north(() => {
+    piece = piece_to_repeat()
+    set_disk_fault(:slow(2s))
+    replies = tasks.map_index(3, task => {
+      wait(task * 500ms)
+      if task < 2 { return some(piece.send(under_key("k1"))) }
+      power_loss()
+      none
+    })
+
+    set_disk_fault(:ok)
+    start([])
+    was_accepted = replies.any(reply => reply?.end is some(:status(200)))
+    expect demand().int_at("run.received") == 2 or not was_accepted
   })
 }
