@@ -74,11 +74,11 @@ test "reading takes a token, and writing takes a writer's" {
   })
 }
 
-// The tests' runs are all from one model, and their days are in January 2027.
+// Unless a test says otherwise, its runs are from one model, and its days are in January 2027. A
+// `day` that's a number is in that month, and `issued` is always a time.
 fn date(day: Int) -> Text { "2027-01-{day.zero_pad(2)}" }
 fn issued_on(day: Int, hour: Int = 0) -> Text { "{date(day)}T{hour.zero_pad(2)}:00:00.000Z" }
-fn path_of(issued: Str) -> Text { "/models/gefs/runs/{issued}" }
-fn run_path(issued: Int) -> Text { path_of(issued_on(issued)) }
+fn run_path(issued: Str, model: Str = "gefs") -> Text { "/models/{model}/runs/{issued}" }
 
 fn run_body(first_day: Str, last_day: Str, members: Int) -> Text {
   json.object()
@@ -88,47 +88,55 @@ fn run_body(first_day: Str, last_day: Str, members: Int) -> Text {
     .finish()
 }
 
-fn declare_run(run: Shape) -> Int {
-  body = run_body(date(run.first_day), date(run.last_day), run.members)
-  feed().put(path_of(run.issued), body).status()
+fn declare(
+  issued: Str,
+  first_day: Str,
+  last_day: Str,
+  members: Int = 1,
+  model: Str = "gefs",
+  by: TestClient = feed(),
+) -> Reply {
+  by.put(run_path(issued, model), run_body(first_day, last_day, members))
 }
 
-// Declares a run that's issued at midnight, and begins on that day.
-fn declare(issued: Int, last_day: Int, members: Int) -> Int {
-  declare_run(Shape { issued: issued_on(issued), first_day: issued, last_day, members })
+fn delete(issued: Str, model: Str = "gefs", by: TestClient = feed()) -> Reply {
+  by.delete(run_path(issued, model))
 }
 
 test "a run can be declared again, but only as it was" {
   with_server(() => {
-    expect declare(1, 3, 2) == 201
-    expect declare(1, 3, 2) == 200
-    expect declare(1, 4, 2) == 409
-    expect declare(1, 3, 1) == 409
-    same_moment = "/models/gefs/runs/2027-01-01T01:00:00+01:00"
-    expect feed().put(same_moment, run_body(date(1), date(3), 2)).status() == 200
+    expect declare(issued_on(1), date(1), date(3), members: 2).status() == 201
+    expect declare(issued_on(1), date(1), date(3), members: 2).status() == 200
+    expect declare(issued_on(1), date(1), date(4), members: 2).status() == 409
+    expect declare(issued_on(1), date(1), date(3)).status() == 409
+    same_moment = "2027-01-01T01:00:00+01:00"
+    expect declare(same_moment, date(1), date(3), members: 2).status() == 200
 
-    expect feed().delete(run_path(1)).status() == 204
-    expect feed().delete(run_path(1)).status() == 404
-    expect declare(1, 4, 2) == 201
+    expect delete(issued_on(1)).status() == 204
+    expect delete(issued_on(1)).status() == 404
+    expect declare(issued_on(1), date(1), date(4), members: 2).status() == 201
   })
 }
 
 test "a run that makes no sense is refused" {
   with_server(() => {
-    expect declare(2, 1, 2) == 400
-    expect declare(2, 3, 0) == 400
-    expect declare(2, 3, 201) == 400
-    far_off = run_body("2072-01-01", "2072-01-02", 2)
-    expect feed().put(run_path(1).replace("2027", "2072"), far_off).status() == 400
-    expect feed().put(run_path(2), run_body(date(1), date(3), 2)).status() == 400
-    expect feed().put(run_path(1), run_body(date(1), "2027-04-11", 2)).status() == 400
-    expect feed().put(run_path(1), run_body(date(1), "2027-04-10", 200)).status() == 201
+    expect declare(issued_on(2), date(2), date(1), members: 2).status() == 400
+    expect declare(issued_on(2), date(2), date(3), members: 0).status() == 400
+    expect declare(issued_on(2), date(2), date(3), members: 201).status() == 400
+    expect declare("2072-01-01T00:00:00.000Z", "2072-01-01", "2072-01-02", members: 2).status()
+      == 400
+    expect declare(issued_on(2), date(1), date(3), members: 2).status() == 400
+    expect declare(issued_on(1), date(1), "2027-04-11", members: 2).status() == 400
+    expect declare(issued_on(1), date(1), "2027-04-10", members: 200).status() == 201
   })
 }
 
 test "a model's runs are listed newest first, whichever came in first" {
   with_server(() => {
-    for issued in [2, 3, 1] { expect declare(issued, 5, 2) == 201 }
+    for day in [2, 3, 1] {
+      expect declare(issued_on(day), date(day), date(5), members: 2).status() == 201
+    }
+
     page = analyst().get("/models/gefs/runs?limit=2")
     expect page.text_at("runs.0.issued") == issued_on(3)
     expect page.text_at("runs.1.issued") == issued_on(2)
@@ -143,14 +151,14 @@ fn reading(city: Str, day: Int, member: Int, celsius: Celsius) -> Text {
 }
 
 fn post_to(issued: Str, readings: [Text]) -> Reply {
-  feed().post("{path_of(issued)}/temperatures", "\{\"temperatures\":[{readings.join(",")}]}")
+  feed().post("{run_path(issued)}/temperatures", "\{\"temperatures\":[{readings.join(",")}]}")
 }
 
 fn post(issued: Int, readings: [Text]) -> Reply { post_to(issued_on(issued), readings) }
 
 test "a feed is told what was new, corrected or repeated" {
   with_server(() => {
-    _ = declare(1, 2, 2)
+    _ = declare(issued_on(1), date(1), date(2), members: 2)
     expect post(1, [reading("oslo", 1, 0, 5), reading("oslo", 1, 1, 6)]).int_at("added") == 2
     restart()
     receipt =
@@ -163,7 +171,7 @@ test "a piece with one bad temperature leaves nothing behind" {
   with_server(() => {
     good = reading("oslo", 2, 0, 5)
     expect post(2, [good]).status() == 404
-    _ = declare(2, 3, 2)
+    _ = declare(issued_on(2), date(2), date(3), members: 2)
     for bad in [
       reading("oslo", 1, 0, 5),
       reading("oslo", 4, 0, 5),
@@ -182,12 +190,13 @@ test "a piece with one bad temperature leaves nothing behind" {
 test "a run's temperatures are removed with it, and no other run's are" {
   with_server(() => {
     piece = [reading("oslo", 2, 0, 5)]
-    for issued in [1, 2] {
-      expect declare(issued, 2, 1) == 201 and post(issued, piece).status() == 200
+    for day in [1, 2] {
+      expect declare(issued_on(day), date(day), date(2)).status() == 201
+      expect post(day, piece).status() == 200
     }
 
-    expect feed().delete(run_path(1)).status() == 204
-    _ = declare(1, 2, 1)
+    expect delete(issued_on(1)).status() == 204
+    _ = declare(issued_on(1), date(1), date(2))
     expect post(1, piece).int_at("added") == 1
     expect post(2, piece).int_at("unchanged") == 1
   })
@@ -195,7 +204,7 @@ test "a run's temperatures are removed with it, and no other run's are" {
 
 test "feeds that post different members of one city at once lose nothing" {
   with_server(() => {
-    _ = declare(1, 1, 3)
+    _ = declare(issued_on(1), date(1), date(1), members: 3)
     readings = List.filled_by(3, member => reading("oslo", 1, member, 5))
     _ = simulate(only: [], () => tasks.map_index(3, member => post(1, [readings[member]])))
     expect post(1, readings).int_at("unchanged") == 3
@@ -204,7 +213,7 @@ test "feeds that post different members of one city at once lose nothing" {
 
 test "whatever fails, a piece is saved whole or not at all, and kept once it's accepted" {
   with_server(() => {
-    _ = declare(1, 2, 1)
+    _ = declare(issued_on(1), date(1), date(2))
     piece = [reading("oslo", 1, 0, 5), reading("bergen", 2, 0, 6)]
     first_try = simulate(() => post(1, piece))
     kept = post(1, piece).int_at("unchanged")
@@ -230,7 +239,7 @@ test "a run's demand fills in as it arrives, and has a total once the region's c
     _ = feed().put("/regions/north", north)
     expect demand().status() == 404
 
-    _ = declare(1, 2, 2)
+    _ = declare(issued_on(1), date(1), date(2), members: 2)
     post_members(1, "oslo", 1, [8, 28])
     post_members(1, "oslo", 2, [10])
     post_members(1, "rome", 1, [0, 0])
@@ -245,7 +254,7 @@ test "a run's demand fills in as it arrives, and has a total once the region's c
     post_members(1, "bergen", 2, [20, 20])
     expect demand().json_at("total") == "9.2500"  // (3 * 5 + 1) / 4 + (3 * 7 + 0) / 4
 
-    _ = declare(2, 2, 2)
+    _ = declare(issued_on(2), date(2), date(2), members: 2)
     expect demand().json_at("days") == `[{"day":"2027-01-02","population":0,"degree_days":null}]`
     expect demand("&run={issued_on(1)}").json_at("total") == "9.2500"
     expect demand("&run={issued_on(3)}").status() == 404
@@ -319,13 +328,13 @@ fn change_in_north(query: Str = "") -> Reply { report_on("north", "change", quer
 test "a change is explained at each stage of a new run's arrival" {
   with_server(() => {
     _ = feed().put("/regions/north", north)
-    _ = declare(1, 2, 2)
+    _ = declare(issued_on(1), date(1), date(2), members: 2)
     for day in [1, 2] {
       post_members(1, "oslo", day, [8, 28])
       post_members(1, "bergen", day, [17, 17])
     }
 
-    _ = declare(2, 3, 2)
+    _ = declare(issued_on(2), date(2), date(3), members: 2)
     empty = change_in_north()
     expect empty.json_at("totals.change") == "0.0000" and empty.int_at("left_out.size") == 3
 
@@ -365,13 +374,12 @@ test "the runs to compare are the model's last two, unless they're named" {
   with_server(() => {
     _ = feed().put("/regions/north", north)
     for model in ["gef", "gefs-ext"] {
-      expect feed().put(run_path(1).replace("gefs", model), run_body(date(1), date(5), 1)).status()
-        == 201
+      expect declare(issued_on(1), date(1), date(5), model: model).status() == 201
     }
 
-    _ = declare(4, 5, 1)
+    _ = declare(issued_on(4), date(4), date(5))
     expect change_in_north().status() == 404
-    for issued in [2, 3] { _ = declare(issued, 5, 1) }
+    for day in [2, 3] { _ = declare(issued_on(day), date(day), date(5)) }
     for (query, from, to) in [
       ("", 3, 4),
       ("&to={issued_on(3)}", 2, 3),
@@ -395,7 +403,7 @@ test "runs that are issued on the same day are kept apart" {
     // The run of 06:00 arrives first, and the one of 12:00 reaches a day further.
     for (hour, last_day, celsius) in [(6, 1, 8), (0, 1, 10), (12, 2, 7)] {
       issued = issued_on(1, hour)
-      expect declare_run(Shape { issued, first_day: 1, last_day, members: 1 }) == 201
+      expect declare(issued, date(1), date(last_day)).status() == 201
       for day in 1..=last_day {
         piece = ["oslo", "bergen"].map(city => reading(city, day, 0, Celsius.units(celsius * 100)))
         expect post_to(issued, piece).int_at("added") == 2
@@ -413,7 +421,7 @@ test "runs that are issued on the same day are kept apart" {
       == `{"revised":1.0000,"newly_covered":11.0000,"observed":0.0000}`
     expect change_in_north("&from={issued_on(1, 6)}&to={issued_on(1, 0)}").status() == 400
 
-    expect feed().delete(path_of(issued_on(1, 6))).status() == 204
+    expect delete(issued_on(1, 6)).status() == 204
     expect change_in_north().json_at("totals.parts")
       == `{"revised":3.0000,"newly_covered":11.0000,"observed":0.0000}`
   })
@@ -427,10 +435,7 @@ fn define(region: Str, base: Celsius, cities: [(Text, Int)]) {
 
 // Two runs of one member revise January 2. The later one has nothing for Turku.
 fn post_a_revision() {
-  for issued in [1, 2] {
-    _ = declare_run(Shape { issued: issued_on(issued), first_day: 2, last_day: 2, members: 1 })
-  }
-
+  for day in [1, 2] { _ = declare(issued_on(day), date(2), date(2)) }
   _ = post(1, [reading("oslo", 2, 0, 10), reading("bergen", 2, 0, 16), reading("turku", 2, 0, 0)])
   _ = post(2, [reading("oslo", 2, 0, 6), reading("bergen", 2, 0, 14)])
 }
@@ -628,7 +633,10 @@ test "the server agrees with a plain model, in whatever order the pieces come" (
     regions = ["north", "south"]
     var areas = Map<Text, Area>()
     for region in regions { areas[region] = define_at_random(region, edit rng) }
-    for run in [world.earlier, world.later] { expect declare_run(run) == 201 }
+    for run in [world.earlier, world.later] {
+      expect declare(run.issued, date(run.first_day), date(run.last_day), run.members).status()
+        == 201
+    }
 
     for piece in shuffled_deliveries(world, edit rng).chunks(7) {
       var readings = Map<Text, List<Text>>(), observations = List<Text>()
@@ -664,9 +672,10 @@ test "the server agrees with a plain model, in whatever order the pieces come" (
 
 test "a reader can change nothing, and a stranger can see nothing" {
   with_server(() => {
-    expect analyst().put(run_path(1), run_body(date(1), date(1), 1)).status() == 403
-    expect analyst().delete(run_path(1)).status() == 403
-    expect analyst().post("{run_path(1)}/temperatures", `{"temperatures":[]}`).status() == 403
+    expect declare(issued_on(1), date(1), date(1), by: analyst()).status() == 403
+    expect delete(issued_on(1), by: analyst()).status() == 403
+    expect analyst().post("{run_path(issued_on(1))}/temperatures", `{"temperatures":[]}`).status()
+      == 403
     expect analyst().post("/observations", `{"observations":[]}`).status() == 403
     for path in [
       "/models/gefs/runs", "/regions/north/demand?model=gefs", "/regions/north/change?model=gefs",
@@ -679,7 +688,7 @@ test "a reader can change nothing, and a stranger can see nothing" {
 test "an analyst who reads while a piece is posted sees all of it or none" {
   with_server(() => {
     _ = feed().put("/regions/north", north)
-    for issued in [1, 2] { _ = declare(issued, 2, 1) }
+    for day in [1, 2] { _ = declare(issued_on(day), date(day), date(2)) }
     _ = post(1, [reading("oslo", 2, 0, 10), reading("bergen", 2, 0, 10)])
     piece = [reading("oslo", 2, 0, 9), reading("bergen", 2, 0, 5)]
     replies = simulate(only: [], () => tasks.map_index(2, task => if task == 0 {
@@ -699,44 +708,46 @@ test "another model's runs, issued at the same times, neither show in a report n
     post_a_revision()
     original = change_in_north().body
     piece = "\{\"temperatures\":[{reading("oslo", 2, 0, -30)}]}"
-    paths = [1, 2, 3].map(issued => run_path(issued).replace("gefs", "gefs-ext"))
-    for path in paths[..2] {
-      expect feed().put(path, run_body(date(2), date(2), 1)).status() == 201
-      expect feed().post("{path}/temperatures", piece).int_at("added") == 1
+    other = "gefs-ext"
+    for issued in [issued_on(1), issued_on(2)] {
+      expect declare(issued, date(2), date(2), model: other).status() == 201
+      expect feed().post("{run_path(issued, other)}/temperatures", piece).int_at("added") == 1
     }
 
-    expect feed().put(paths[2], run_body(date(3), date(3), 1)).status() == 201
+    expect declare(issued_on(3), date(3), date(3), model: other).status() == 201
     expect change_in_north().body == original
-    expect feed().delete(paths[0]).status() == 204
+    expect delete(issued_on(1), model: other).status() == 204
     expect change_in_north().body == original
-    expect feed().delete(run_path(2)).status() == 204
-    expect feed().post("{paths[1]}/temperatures", piece).int_at("unchanged") == 1
+    expect delete(issued_on(2)).status() == 204
+    expect feed().post("{run_path(issued_on(2), other)}/temperatures", piece).int_at("unchanged")
+      == 1
   })
 }
 
 test "a piece that's posted while its run is removed doesn't turn up in the next one" {
   with_server(() => {
-    _ = declare(1, 1, 1)
+    _ = declare(issued_on(1), date(1), date(1))
     piece = [reading("oslo", 1, 0, 5)]
     replies = simulate(only: [], () => tasks.map_index(2, task => if task == 0 {
       post(1, piece)
     } else {
-      feed().delete(run_path(1))
+      delete(issued_on(1))
     }))
 
     expect replies[0].status() is 200 | 404 and replies[1].status() == 204
-    expect declare(1, 1, 1) == 201 and post(1, piece).int_at("added") == 1
+    expect declare(issued_on(1), date(1), date(1)).status() == 201
+    expect post(1, piece).int_at("added") == 1
   })
 }
 
 test "a value at a limit is taken, and one just past it is refused" {
   with_server(() => {
     // A scene begins just after 09:00 on 2027-03-01.
-    run = run_body("2027-03-02", "2027-03-02", 1)
-    expect feed().put(path_of("2027-03-02T09:00:00Z"), run).status() == 201
-    expect feed().put(path_of("2027-03-02T09:05:00Z"), run).status() == 400
+    tomorrow = "2027-03-02"
+    expect declare("2027-03-02T09:00:00Z", tomorrow, tomorrow).status() == 201
+    expect declare("2027-03-02T09:05:00Z", tomorrow, tomorrow).status() == 400
 
-    _ = declare(1, 1, 1)
+    _ = declare(issued_on(1), date(1), date(1))
     for (celsius, status) in [("100", 200), ("-100", 200), ("100.01", 400), ("-100.01", 400)] {
       expect post(1, [reading("oslo", 1, 0, 5).replace("5.00", celsius)]).status() == status
       expect observe([observation("oslo", date(1), 5).replace("5.00", celsius)]).status() == status
@@ -753,19 +764,21 @@ test "a value at a limit is taken, and one just past it is refused" {
 // A run of one day, with enough cities that it takes three batches to remove.
 fn post_a_large_run() -> List<Text> {
   piece = List.filled_by(401, at => reading("city-{at}", 1, 0, 5))
-  expect declare(1, 1, 1) == 201 and post(1, piece).int_at("added") == 401
+  expect declare(issued_on(1), date(1), date(1)).status() == 201
+  expect post(1, piece).int_at("added") == 401
   piece
 }
 
 test "a large run is gone at once, and can be declared again at once, with nothing in it" {
   with_server(() => {
     piece = post_a_large_run()
-    expect feed().delete(run_path(1)).status() == 204
-    expect declare(1, 2, 3) == 201 and post(1, piece).int_at("added") == 401
+    expect delete(issued_on(1)).status() == 204
+    expect declare(issued_on(1), date(1), date(2), members: 3).status() == 201
+    expect post(1, piece).int_at("added") == 401
 
-    expect feed().delete(run_path(1)).status() == 204
+    expect delete(issued_on(1)).status() == 204
     expect analyst().get("/models/gefs/runs").int_at("runs.size") == 0
-    expect post(1, piece).status() == 404 and feed().delete(run_path(1)).status() == 404
+    expect post(1, piece).status() == 404 and delete(issued_on(1)).status() == 404
   })
 }
 
@@ -773,7 +786,7 @@ test "whatever fails, a large run is kept whole or removed, and then its room is
   with_server(() => {
     piece = post_a_large_run()
     expect stored_rows("ensembles").size == 401
-    first_try = simulate(() => feed().delete(run_path(1)))
+    first_try = simulate(() => delete(issued_on(1)))
     power_loss()
     start([])
     if analyst().get("/models/gefs/runs").int_at("runs.size") == 1 {
@@ -788,13 +801,14 @@ test "a large run that's declared while it's removed keeps none of its temperatu
   with_server(() => {
     piece = post_a_large_run()
     statuses = simulate(only: [], () => tasks.map_index(3, task => if task == 0 {
-      feed().delete(run_path(1)).status()
+      delete(issued_on(1)).status()
     } else {
-      declare(1, 1, 1)
+      declare(issued_on(1), date(1), date(1)).status()
     }))
 
     expect statuses[0] == 204 and statuses[1..].all(status => status is 200 | 201 | 409)
-    expect declare(1, 1, 1) == if statuses.has(201) { 200 } else { 201 }
+    expect declare(issued_on(1), date(1), date(1)).status()
+      == if statuses.has(201) { 200 } else { 201 }
     expect post(1, piece).int_at("added") == 401
     expect consistently(5s, () => post(1, piece[..1]).int_at("unchanged") == 1)
   })
@@ -804,7 +818,7 @@ test "a removal that a crash cuts short is finished without another request" {
   with_server(() => {
     _ = post_a_large_run()
     set_disk_fault(:slow(1s))
-    expect feed().delete(run_path(1)).status() == 204
+    expect delete(issued_on(1)).status() == 204
     expect not stored_rows("ensembles").is_empty()
     power_loss()
     set_disk_fault(:ok)
@@ -812,10 +826,6 @@ test "a removal that a crash cuts short is finished without another request" {
     expect becomes_true(1m, () => stored_rows("removals").is_empty())
     expect stored_rows("ensembles").is_empty()
   })
-}
-
-fn declare_days(issued: Str, first_day: Str, last_day: Str) -> Reply {
-  feed().put(path_of(issued), run_body(first_day, last_day, 1))
 }
 
 fn is_refused(reply: Reply, status: Int, code: Str) -> Bool {
@@ -827,27 +837,27 @@ fn is_too_far_ahead(reply: Reply) -> Bool { is_refused(reply, 400, "too_far_ahea
 test "a run with a mistyped year is refused, and the feed can then send it right" {
   with_server(() => {
     define("north", 18, [("oslo", 1)])
-    for (issued, celsius) in [(1, 8), (2, 7)] {
-      expect declare_days(issued_on(issued), date(3), date(3)).status() == 201
-      post_members(issued, "oslo", 3, [Celsius.units(celsius * 100)])
+    for (day, celsius) in [(1, 8), (2, 7)] {
+      expect declare(issued_on(day), date(3), date(3)).status() == 201
+      post_members(day, "oslo", 3, [Celsius.units(celsius * 100)])
     }
 
     last_year = "2026-01-03T00:00:00Z"
-    refusal = declare_days(last_year, date(3), date(3))
+    refusal = declare(last_year, date(3), date(3))
     expect is_too_far_ahead(refusal) and refusal.text_at("message").contains("300 days")
     expect post_to(last_year, [reading("oslo", 3, 0, 2)]).status() == 404
     expect analyst().get("/models/gefs/runs").int_at("runs.size") == 2
 
-    expect is_too_far_ahead(declare_days(issued_on(3), "2028-01-03", "2028-01-03"))
+    expect is_too_far_ahead(declare(issued_on(3), "2028-01-03", "2028-01-03"))
     expect before_and_after("north") == "10.0000 11.0000"
     expect change_in_north().json_at("provisional") == "false"
 
-    expect declare_days(issued_on(3), date(3), date(3)).status() == 201
+    expect declare(issued_on(3), date(3), date(3)).status() == 201
     post_members(3, "oslo", 3, [2])
     expect before_and_after("north") == "11.0000 16.0000"
     expect change_in_north().json_at("totals.parts.revised") == "5.0000"
 
-    expect is_refused(declare_days(issued_on(3), "2028-01-03", "2028-01-03"), 409, "run_differs")
+    expect is_refused(declare(issued_on(3), "2028-01-03", "2028-01-03"), 409, "run_differs")
   })
 }
 
@@ -863,8 +873,8 @@ test "a run may begin 300 days after the UTC date of its issue, and no later" {
       // In UTC this is the day before the first that a Date can hold.
       ("0000-01-01T00:00:00+01:00", "0000-10-26", "0000-10-27", "0000-10-27"),
     ] {
-      expect is_too_far_ahead(declare_days(issued, day_301, last_day))
-      expect declare_days(issued, day_300, last_day).status() == 201
+      expect is_too_far_ahead(declare(issued, day_301, last_day))
+      expect declare(issued, day_300, last_day).status() == 201
     }
   })
 }
@@ -878,28 +888,27 @@ fn runs_and_reports() -> List<Text> {
 data Slip { day: Int, second: Int, days_ahead: Int, years: Int }
   where 0 <= day < 1096, 0 <= second < 86_400, 0 <= days_ahead <= 300, 1 <= years <= 2000
 
-fn declare_one_day(issued_day: Date, second: Int, day: Date) -> Int {
-  declare_days("{issued_day.start_of_day() + second * 1s}", "{day}", "{day}").status()
-}
-
 fn years_on(day: Date, years: Int) -> Date {
   day.plus_months(12 * years) else panic("it's in range")
 }
 
 test "a run with any wrong year in one place is refused, and analysts see no sign" (slip: Slip) {
   issued_day = Date.from_day_number(19_723 + slip.day)  // from 2024-01-01
+  issued = issued_day.start_of_day() + slip.second * 1s
   first_day = Date.from_day_number(issued_day.day_number() + slip.days_ahead)
   with_server(() => {
     _ = feed().put("/regions/north", north)
     post_a_revision()
     seen = runs_and_reports()
     for years in [-slip.years, -1, 1, slip.years] {
-      expect declare_one_day(years_on(issued_day, years), slip.second, first_day) == 400
-      expect declare_one_day(issued_day, slip.second, years_on(first_day, years)) == 400
+      wrong_issue = years_on(issued_day, years).start_of_day() + slip.second * 1s
+      wrong_day = years_on(first_day, years)
+      expect declare("{wrong_issue}", "{first_day}", "{first_day}").status() == 400
+      expect declare("{issued}", "{wrong_day}", "{wrong_day}").status() == 400
     }
 
     expect runs_and_reports() == seen
-    expect declare_one_day(issued_day, slip.second, first_day) == 201
+    expect declare("{issued}", "{first_day}", "{first_day}").status() == 201
   })
 }
 
@@ -916,32 +925,28 @@ test "a run that was stored too far ahead is used like any other, until it's del
     start(["OLD_DATA=saved"])
     far_day = "9999-12-30"
     expect analyst().get("/models/gefs/runs").text_at("runs.0.first_day") == far_day
-    expect declare_days(issued_on(1), far_day, far_day).status() == 200
-    expect is_refused(declare_days(issued_on(1), far_day, "9999-12-31"), 409, "run_differs")
+    expect declare(issued_on(1), far_day, far_day).status() == 200
+    expect is_refused(declare(issued_on(1), far_day, "9999-12-31"), 409, "run_differs")
 
     define("north", 18, [("oslo", 1)])
     expect post(1, [reading("oslo", 1, 0, 2).replace(date(1), far_day)]).int_at("added") == 1
     expect demand().json_at("total") == "16.0000"
-    _ = declare(2, 2, 1)
+    _ = declare(issued_on(2), date(2), date(2))
     post_members(2, "oslo", 2, [8])
     expect change_in_north().json_at("left_out")
       == `[{"day":"9999-12-30","reason":"beyond_later_run"}]`
 
-    expect feed().delete(run_path(1)).status() == 204
-    expect is_too_far_ahead(declare_days(issued_on(1), far_day, far_day))
+    expect delete(issued_on(1)).status() == 204
+    expect is_too_far_ahead(declare(issued_on(1), far_day, far_day))
   })
 }
 
 test "a run that's too far ahead and wrong in another way gets the other error" {
   with_server(() => {
     next_year = "2028-06-01"
-    expect is_refused(
-      declare_days("2027-03-03T00:00:00Z", next_year, next_year),
-      400,
-      "in_the_future",
-    )
+    expect is_refused(declare("2027-03-03T00:00:00Z", next_year, next_year), 400, "in_the_future")
     for (last_day, members) in [("2028-12-01", 1), (next_year, 0)] {
-      reply = feed().put(run_path(1), run_body(next_year, last_day, members))
+      reply = declare(issued_on(1), next_year, last_day, members)
       expect reply.status() == 400 and not is_too_far_ahead(reply)
     }
   })
@@ -951,15 +956,16 @@ test "a mistyped run that races a removal and a good declaration is never the on
   with_server(() => {
     piece = post_a_large_run()
     replies = simulate(only: [], () => tasks.map_index(3, task => match task {
-      0 => feed().delete(run_path(1))
-      1 => declare_days(issued_on(1), "2028-01-01", "2028-01-01")
-      else => declare_days(issued_on(1), date(1), date(1))
+      0 => delete(issued_on(1))
+      1 => declare(issued_on(1), "2028-01-01", "2028-01-01")
+      else => declare(issued_on(1), date(1), date(1))
     }))
 
     expect replies[0].status() == 204
     expect (replies[1].status(), replies[1].text_at("error")) is (400, "too_far_ahead")
       | (409, "run_differs" | "being_removed")
-    expect declare(1, 1, 1) == if replies[2].status() == 201 { 200 } else { 201 }
+    expect declare(issued_on(1), date(1), date(1)).status()
+      == if replies[2].status() == 201 { 200 } else { 201 }
     expect post(1, piece).int_at("added") == 401
   })
 }
@@ -980,8 +986,8 @@ fn post_whole_run(
   celsius: Celsius,
   model: Str = "gefs",
 ) {
-  path = "/models/{model}/runs/{issued}"
-  expect feed().put(path, run_body(date(first_day), date(last_day), 1)).status() == 201
+  path = run_path(issued, model)
+  expect declare(issued, date(first_day), date(last_day), model: model).status() == 201
   for day in first_day..=last_day {
     piece = ["oslo", "bergen"].map(city => reading(city, day, 0, celsius)).join(",")
     expect feed().post("{path}/temperatures", "\{\"temperatures\":[{piece}]}").status() == 200
@@ -999,7 +1005,7 @@ test "a period's day has the latest complete forecast of it, until it's past and
     _ = feed().put("/regions/north", north)
     (long, short) = (issued_on(1), issued_on(3))
     post_whole_run(long, 1, 5, 8)
-    _ = declare(2, 5, 1)
+    _ = declare(issued_on(2), date(2), date(5))
     for day in 2..=5 { post_members(2, "oslo", day, [-30]) }
 
     // This run begins on January 4, but January 3 isn't past, so its observation doesn't count.
@@ -1022,12 +1028,12 @@ test "a period's parameters are checked, and then its region, model and run are 
   with_server(() => {
     _ = feed().put("/regions/north", north)
     expect period().status() == 404
-    _ = declare(1, 1, 1)
+    _ = declare(issued_on(1), date(1), date(1))
     post_members(1, "oslo", 1, [8])
     expect period().status() == 404 and period("&normal=12.5").status() == 404
     post_whole_run(issued_on(2), 2, 3, 8)
     expect period().status() == 200 and period("&to=").body == period().body
-    for issued in [1, 3] { expect period("&to={issued_on(issued)}").status() == 404 }
+    for day in [1, 3] { expect period("&to={issued_on(day)}").status() == 404 }
     expect period_of("2027-01-01", "2028-01-01").int_at("days.size") == 366
     for day in ["0000-01-01", "9999-12-31"] { expect period_of(day, day).int_at("days.size") == 1 }
 
@@ -1106,7 +1112,7 @@ test "a period is followed through a short run, late observations, a slow run an
     expect observed.json_at("steps.0") == first.json_at("steps.0")
     expect step_at(observed, 1) == "40.0000 38.0000 4.0000 0.0000 -6.0000"
 
-    _ = declare(3, 5, 2)
+    _ = declare(issued_on(3), date(3), date(5), members: 2)
     for day in 3..=5 { post_members(3, "oslo", day, [5]) }
     partial = period()
     for field in ["population", "steps", "days", "total", "settled"] {
@@ -1135,7 +1141,8 @@ test "a period is followed through a short run, late observations, a slow run an
     expect over.json_at("total") == "15.0000" and over.json_at("settled") == "true"
     expect period("&to={b}&limit=1").json_at("steps") == "[{observed.json_at("steps.1")}]"
 
-    expect feed().delete(path_of(b)).status() == 204 and declare(2, 3, 1) == 201
+    expect delete(b).status() == 204
+    expect declare(issued_on(2), date(2), date(3)).status() == 201
     without_b = period()
     expect column(without_b, "steps", "skipped") == "0 1"
     expect step_at(without_b, 1) == "40.0000 39.3750 -3.7500 8.1250 -5.0000"
@@ -1268,7 +1275,7 @@ test "an arriving run isn't compared with the normal, and once it's in, moves a 
   with_server(() => {
     post_a_long_run_and_a_short()
     earlier = first_six_days("&normal=12.5&limit=1")
-    _ = declare(3, 5, 1)
+    _ = declare(issued_on(3), date(3), date(5))
     for day in 3..=5 { post_members(3, "oslo", day, [5]) }
     partial = first_six_days("&normal=12.5&limit=1")
     for field in ["population", "steps", "days", "total", "settled"] {
@@ -1304,11 +1311,11 @@ test "an analyst who follows a period while feeds write sees it as it was at one
   with_server(() => {
     _ = feed().put("/regions/north", north)
     post_whole_run(issued_on(1), 1, 2, 8)
-    _ = declare(2, 2, 1)
+    _ = declare(issued_on(2), date(2), date(2))
     post_members(2, "oslo", 2, [6])
     replies = simulate(only: [], () => tasks.map_index(3, task => match task {
       0 => post(2, [reading("bergen", 2, 0, 2)])
-      1 => feed().delete(run_path(1))
+      1 => delete(issued_on(1))
       else => period()
     }))
 
@@ -1344,14 +1351,14 @@ fn issue_at_random(edit archive: Archive, edit rng: random.Rng) {
   (last_day, members) = (first_day + rng.below(5), 1 + rng.below(3))
   run = Issue { day, hour: 23 * rng.below(2), first_day, last_day, members }
   if archive.runs.any(it => it.name() == run.name()) { remove_run(edit archive, run.name()) }
-  expect declare_run(Shape { issued: run.name(), first_day, last_day, members }) == 201
+  expect declare(run.name(), date(first_day), date(last_day), members).status() == 201
   archive.runs.push(run)
   archive.runs.sort_by(it => (it.day, it.hour))
   post_at_random(edit archive, run, edit rng)
 }
 
 fn remove_run(edit archive: Archive, name: Text) {
-  expect feed().delete(path_of(name)).status() == 204
+  expect delete(name).status() == 204
   archive.runs.retain(it => it.name() != name)
   archive.cells.retain((cell, _) => cell.0 != name)
 }
@@ -1441,12 +1448,13 @@ fn runs_listed() -> Int { analyst().get("/models/gefs/runs").int_at("runs.size")
 
 test "a piece that's repeated under its key is stored if its run lacks it, and undoes no correction" {
   with_north(() => {
-    (path, piece) = ("{run_path(1)}/temperatures", piece_for(1, 8))
-    expect declare(1, 2, 1) == 201 and under_key("k1").post(path, piece).status() == 200
-    expect feed().delete(run_path(1)).status() == 204
+    (path, piece) = ("{run_path(issued_on(1))}/temperatures", piece_for(1, 8))
+    expect declare(issued_on(1), date(1), date(2)).status() == 201
+    expect under_key("k1").post(path, piece).status() == 200
+    expect delete(issued_on(1)).status() == 204
     expect under_key("k1").post(path, piece).status() == 404
 
-    expect declare(1, 1, 1) == 201
+    expect declare(issued_on(1), date(1), date(1)).status() == 201
     expect under_key("k1").post(path, piece).int_at("added") == 2
     expect demand().int_at("run.received") == 2 and demand().json_at("total") == "10.0000"
 
@@ -1459,10 +1467,10 @@ test "a piece that's repeated under its key is stored if its run lacks it, and u
 
 test "a deleted run is declared again under its key, and a repeated deletion leaves it" {
   with_north(() => {
-    run = run_body(date(3), date(3), 1)
     for _ in 0..2 {
-      expect under_key("k2").put(run_path(3), run).status() == 201 and runs_listed() == 1
-      expect under_key("k3").delete(run_path(3)).status() == 204
+      expect declare(issued_on(3), date(3), date(3), by: under_key("k2")).status() == 201
+      expect runs_listed() == 1
+      expect delete(issued_on(3), by: under_key("k3")).status() == 204
     }
 
     expect runs_listed() == 1
@@ -1484,12 +1492,12 @@ fn any_write(edit rng: random.Rng) -> Write {
 
 fn Write.send(self, client: TestClient) -> Reply {
   match self {
-    :declaration(run) => client.put(run_path(1), run_body(date(1), date(run.last_day), 1))
+    :declaration(run) => declare(issued_on(1), date(1), date(run.last_day), by: client)
     :piece(day, cities, celsius) => {
       readings = cities.map(city => reading(city, day, 0, celsius)).join(",")
-      client.post("{run_path(1)}/temperatures", "\{\"temperatures\":[{readings}]}")
+      client.post("{run_path(issued_on(1))}/temperatures", "\{\"temperatures\":[{readings}]}")
     }
-    :deletion => client.delete(run_path(1))
+    :deletion => delete(issued_on(1), by: client)
   }
 }
 
@@ -1560,8 +1568,10 @@ test "whatever a feed repeats, deletes or corrects, the run holds what it was to
 // Posts a piece under a key, and then deletes its run and declares it again.
 fn piece_to_repeat() -> Write {
   piece = Write.piece(1, ["oslo", "bergen"], 8)
-  expect declare(1, 1, 1) == 201 and piece.send(under_key("k1")).status() == 200
-  expect feed().delete(run_path(1)).status() == 204 and declare(1, 1, 1) == 201
+  expect declare(issued_on(1), date(1), date(1)).status() == 201
+  expect piece.send(under_key("k1")).status() == 200
+  expect delete(issued_on(1)).status() == 204
+  expect declare(issued_on(1), date(1), date(1)).status() == 201
   piece
 }
 
@@ -1602,7 +1612,7 @@ test "a repeat isn't skipped for temperatures that are waiting to be removed" {
     in_last_batch = Write.piece(1, ["city-99"], 5)
     expect in_last_batch.send(under_key("k1")).int_at("unchanged") == 1
     statuses = simulate(only: [], () => [
-      feed().delete(run_path(1)).status(),
+      delete(issued_on(1)).status(),
       in_last_batch.send(under_key("k1")).status(),
     ])
 
@@ -1613,7 +1623,7 @@ test "a repeat isn't skipped for temperatures that are waiting to be removed" {
 // January 2's run is declared and never posted.
 fn post_runs_around_an_outage() {
   post_whole_run(issued_on(1), 1, 4, 8)
-  expect declare(2, 5, 1) == 201
+  expect declare(issued_on(2), date(2), date(5)).status() == 201
   post_whole_run(issued_on(3), 3, 6, 2)
 }
 
@@ -1642,7 +1652,7 @@ test "the default change is from the region's last complete run, or else from th
     expect report_on("east", "change").text_at("from.issued") == issued_on(2)
     expect before_and_after("east") == "39.0000 64.0000"
 
-    expect feed().delete(run_path(1)).status() == 204
+    expect delete(issued_on(1)).status() == 204
     expect change_in_north().text_at("from.issued") == issued_on(2)
     expect before_and_after("north") == "39.0000 48.0000"
     expect column(change_in_north(), "days", "population") == "3 3 3"
@@ -1683,7 +1693,7 @@ test "a parameter that a route doesn't take is refused by name, and nothing is r
     expect refuses_parameter(period("&normals=12.5"), "normals")
     expect refuses_parameter(change_in_north("&normal="), "normal")
     expect refuses_parameter(analyst().get("/models/gefs/runs?limt=1"), "limt")
-    expect refuses_parameter(feed().delete("{run_path(1)}?dry_run=1"), "dry_run")
+    expect refuses_parameter(feed().delete("{run_path(issued_on(1))}?dry_run=1"), "dry_run")
     expect runs_listed() == 3
 
     expect refuses_parameter(report_on("south", "demand", "&to={first}"), "to")
@@ -1779,9 +1789,9 @@ fn is_old_observation(reply: Reply) -> Bool { is_refused(reply, 409, "old_observ
 test "an observation with last year's date overwrites an old one only if the feed says so" {
   with_north(() => {
     (issued, old_day) = ("2026-01-06T00:00:00Z", "2026-01-05")
-    expect declare_days(issued, "2026-01-06", "2026-01-06").status() == 201
+    expect declare(issued, "2026-01-06", "2026-01-06").status() == 201
     readings = piece_for(6, 8).replace("2027", "2026")
-    expect feed().post("{path_of(issued)}/temperatures", readings).status() == 200
+    expect feed().post("{run_path(issued)}/temperatures", readings).status() == 200
     expect observe(in_both(old_day, 8)).status() == 200
     settled = period_of(old_day, old_day)
     expect settled.json_at("settled") == "true" and settled.json_at("total") == "10.0000"
@@ -1899,7 +1909,7 @@ test "a period agrees with a plain model while its days go by, and feeds are ear
       // Tomorrow's run comes as early as it may.
       day = today + 1
       run = Issue { day, hour: 0, first_day: day, last_day: day, members: 1 }
-      expect declare(day, day, 1) == 201
+      expect declare(issued_on(day), date(day), date(day)).status() == 201
       archive.runs.push(run)
       post_at_random(edit archive, run, edit rng)
       for last_day in max(today - 1, 1)..=day {
