@@ -146,83 +146,100 @@ test "a model's runs are listed newest first, whichever came in first" {
   })
 }
 
-fn reading(city: Str, day: Int, member: Int, celsius: Celsius) -> Text {
-  "\{\"city\":\"{city}\",\"day\":\"{date(day)}\",\"member\":{member},\"celsius\":{celsius}}"
+fn reading(city: Str, day: Str, member: Int, celsius: Celsius) -> Text {
+  json.object()
+    .put("city", city)
+    .put("day", day)
+    .put("member", member)
+    .put("celsius", celsius)
+    .finish()
 }
 
-fn post_to(issued: Str, readings: [Text]) -> Reply {
-  feed().post("{run_path(issued)}/temperatures", "\{\"temperatures\":[{readings.join(",")}]}")
+// Gives member 0 that temperature in Oslo and in Bergen.
+fn readings_in_both(day: Str, celsius: Celsius) -> List<Text> {
+  [reading("oslo", day, 0, celsius), reading("bergen", day, 0, celsius)]
 }
 
-fn post(issued: Int, readings: [Text]) -> Reply { post_to(issued_on(issued), readings) }
+fn forecast_body(readings: [Text]) -> Text { "\{\"temperatures\":[{readings.join(",")}]}" }
+
+fn post(issued: Str, readings: [Text], model: Str = "gefs", by: TestClient = feed()) -> Reply {
+  by.post("{run_path(issued, model)}/temperatures", forecast_body(readings))
+}
 
 test "a feed is told what was new, corrected or repeated" {
   with_server(() => {
     _ = declare(issued_on(1), date(1), date(2), members: 2)
-    expect post(1, [reading("oslo", 1, 0, 5), reading("oslo", 1, 1, 6)]).int_at("added") == 2
+    expect post(issued_on(1), [reading("oslo", date(1), 0, 5), reading("oslo", date(1), 1, 6)])
+        .int_at("added")
+      == 2
     restart()
-    receipt =
-      post(1, [reading("oslo", 1, 0, 5), reading("oslo", 1, 1, 7), reading("oslo", 2, 1, 7)])
+    receipt = post(issued_on(1), [
+      reading("oslo", date(1), 0, 5),
+      reading("oslo", date(1), 1, 7),
+      reading("oslo", date(2), 1, 7),
+    ])
     expect receipt.body == `{"added":1,"corrected":1,"unchanged":1}`
   })
 }
 
 test "a piece with one bad temperature leaves nothing behind" {
   with_server(() => {
-    good = reading("oslo", 2, 0, 5)
-    expect post(2, [good]).status() == 404
+    good = reading("oslo", date(2), 0, 5)
+    expect post(issued_on(2), [good]).status() == 404
     _ = declare(issued_on(2), date(2), date(3), members: 2)
     for bad in [
-      reading("oslo", 1, 0, 5),
-      reading("oslo", 4, 0, 5),
-      reading("oslo", 2, 2, 5),
-      reading("oslo", 2, -1, 5),
-      reading("Oslo", 2, 0, 5),
+      reading("oslo", date(1), 0, 5),
+      reading("oslo", date(4), 0, 5),
+      reading("oslo", date(2), 2, 5),
+      reading("oslo", date(2), -1, 5),
+      reading("Oslo", date(2), 0, 5),
       good.replace("5.00", "-999"),
     ] {
-      expect post(2, [good, bad]).status() == 400
+      expect post(issued_on(2), [good, bad]).status() == 400
     }
 
-    expect post(2, [good]).int_at("added") == 1
+    expect post(issued_on(2), [good]).int_at("added") == 1
   })
 }
 
 test "a run's temperatures are removed with it, and no other run's are" {
   with_server(() => {
-    piece = [reading("oslo", 2, 0, 5)]
+    piece = [reading("oslo", date(2), 0, 5)]
     for day in [1, 2] {
       expect declare(issued_on(day), date(day), date(2)).status() == 201
-      expect post(day, piece).status() == 200
+      expect post(issued_on(day), piece).status() == 200
     }
 
     expect delete(issued_on(1)).status() == 204
     _ = declare(issued_on(1), date(1), date(2))
-    expect post(1, piece).int_at("added") == 1
-    expect post(2, piece).int_at("unchanged") == 1
+    expect post(issued_on(1), piece).int_at("added") == 1
+    expect post(issued_on(2), piece).int_at("unchanged") == 1
   })
 }
 
 test "feeds that post different members of one city at once lose nothing" {
   with_server(() => {
     _ = declare(issued_on(1), date(1), date(1), members: 3)
-    readings = List.filled_by(3, member => reading("oslo", 1, member, 5))
-    _ = simulate(only: [], () => tasks.map_index(3, member => post(1, [readings[member]])))
-    expect post(1, readings).int_at("unchanged") == 3
+    readings = List.filled_by(3, member => reading("oslo", date(1), member, 5))
+    _ = simulate(only: [], () => tasks.map_index(3, member => post(issued_on(1), [
+      readings[member],
+    ])))
+    expect post(issued_on(1), readings).int_at("unchanged") == 3
   })
 }
 
 test "whatever fails, a piece is saved whole or not at all, and kept once it's accepted" {
   with_server(() => {
     _ = declare(issued_on(1), date(1), date(2))
-    piece = [reading("oslo", 1, 0, 5), reading("bergen", 2, 0, 6)]
-    first_try = simulate(() => post(1, piece))
-    kept = post(1, piece).int_at("unchanged")
+    piece = [reading("oslo", date(1), 0, 5), reading("bergen", date(2), 0, 6)]
+    first_try = simulate(() => post(issued_on(1), piece))
+    kept = post(issued_on(1), piece).int_at("unchanged")
     expect kept == 2 or (kept == 0 and first_try.end is not :status(200))
   })
 }
 
 // Posts all of a city's members for a day.
-fn post_members(issued: Int, city: Str, day: Int, temperatures: [Celsius]) {
+fn post_members(issued: Str, city: Str, day: Str, temperatures: [Celsius]) {
   readings = List.filled_by(temperatures.size, at => reading(city, day, at, temperatures[at]))
   expect post(issued, readings).status() == 200
 }
@@ -240,18 +257,18 @@ test "a run's demand fills in as it arrives, and has a total once the region's c
     expect demand().status() == 404
 
     _ = declare(issued_on(1), date(1), date(2), members: 2)
-    post_members(1, "oslo", 1, [8, 28])
-    post_members(1, "oslo", 2, [10])
-    post_members(1, "rome", 1, [0, 0])
+    post_members(issued_on(1), "oslo", date(1), [8, 28])
+    post_members(issued_on(1), "oslo", date(2), [10])
+    post_members(issued_on(1), "rome", date(1), [0, 0])
     partial = demand()
     expect partial.json_at("total") == "null"
     expect partial.int_at("run.received") == 3 and partial.int_at("run.expected") == 8
     expect partial.json_at("days.0") == `{"day":"2027-01-01","population":3,"degree_days":5.0000}`
 
-    post_members(1, "oslo", 2, [10, 12])
-    post_members(1, "bergen", 1, [17, 17])
+    post_members(issued_on(1), "oslo", date(2), [10, 12])
+    post_members(issued_on(1), "bergen", date(1), [17, 17])
     expect demand().json_at("run.incomplete_cities") == `["bergen"]`
-    post_members(1, "bergen", 2, [20, 20])
+    post_members(issued_on(1), "bergen", date(2), [20, 20])
     expect demand().json_at("total") == "9.2500"  // (3 * 5 + 1) / 4 + (3 * 7 + 0) / 4
 
     _ = declare(issued_on(2), date(2), date(2), members: 2)
@@ -265,8 +282,17 @@ fn observation(city: Str, day: Str, celsius: Celsius) -> Text {
   json.object().put("city", city).put("day", day).put("celsius", celsius).finish()
 }
 
-fn observe(observations: [Text]) -> Reply {
-  feed().post("/observations", "\{\"observations\":[{observations.join(",")}]}")
+fn observations_in_both(day: Str, celsius: Celsius) -> List<Text> {
+  [observation("oslo", day, celsius), observation("bergen", day, celsius)]
+}
+
+fn observed_body(observations: [Text], correct_old: Bool? = none) -> Text {
+  word = if correct_old is some(it) { ",\"correct_old\":{it}" } else { "" }
+  "\{\"observations\":[{observations.join(",")}]{word}}"
+}
+
+fn observe(observations: [Text], correct_old: Bool? = none, by: TestClient = feed()) -> Reply {
+  by.post("/observations", observed_body(observations, correct_old))
 }
 
 test "an observation can be corrected, but not made ahead of time" {
@@ -330,8 +356,8 @@ test "a change is explained at each stage of a new run's arrival" {
     _ = feed().put("/regions/north", north)
     _ = declare(issued_on(1), date(1), date(2), members: 2)
     for day in [1, 2] {
-      post_members(1, "oslo", day, [8, 28])
-      post_members(1, "bergen", day, [17, 17])
+      post_members(issued_on(1), "oslo", date(day), [8, 28])
+      post_members(issued_on(1), "bergen", date(day), [17, 17])
     }
 
     _ = declare(issued_on(2), date(2), date(3), members: 2)
@@ -339,15 +365,15 @@ test "a change is explained at each stage of a new run's arrival" {
     expect empty.json_at("totals.change") == "0.0000" and empty.int_at("left_out.size") == 3
 
     // Oslo's cold member comes first. It's compared with itself, and not with the old mean.
-    post_members(2, "oslo", 2, [7])
-    post_members(2, "oslo", 3, [10, 10])
+    post_members(issued_on(2), "oslo", date(2), [7])
+    post_members(issued_on(2), "oslo", date(3), [10, 10])
     partial = change_in_north()
     expect partial.json_at("days")
       == `[{"day":"2027-01-02","part":"revised","population":3,"before":10.0000,"after":11.0000,"change":1.0000}]`
     expect partial.json_at("left_out.1") == `{"day":"2027-01-03","reason":"run_incomplete"}`
 
-    post_members(2, "oslo", 2, [7, 28])
-    for day in [2, 3] { post_members(2, "bergen", day, [16, 16]) }
+    post_members(issued_on(2), "oslo", date(2), [7, 28])
+    for day in [2, 3] { post_members(issued_on(2), "bergen", date(day), [16, 16]) }
     complete = change_in_north()
     expect complete.json_at("totals.parts")
       == `{"revised":0.6250,"newly_covered":6.5000,"observed":0.0000}`
@@ -365,7 +391,7 @@ test "a change is explained at each stage of a new run's arrival" {
       == `{"before":8.0000,"after":13.3750,"change":5.3750,"parts":{"revised":0.6250,"newly_covered":6.5000,"observed":-1.7500}}`
 
     // Later weather doesn't rewrite what these two runs disagreed about.
-    _ = observe([observation("oslo", date(2), -20), observation("bergen", date(2), -20)])
+    _ = observe(observations_in_both(date(2), -20))
     expect change_in_north().body == settled.body
   })
 }
@@ -405,8 +431,8 @@ test "runs that are issued on the same day are kept apart" {
       issued = issued_on(1, hour)
       expect declare(issued, date(1), date(last_day)).status() == 201
       for day in 1..=last_day {
-        piece = ["oslo", "bergen"].map(city => reading(city, day, 0, Celsius.units(celsius * 100)))
-        expect post_to(issued, piece).int_at("added") == 2
+        piece = readings_in_both(date(day), Celsius.units(celsius * 100))
+        expect post(issued, piece).int_at("added") == 2
       }
     }
 
@@ -436,8 +462,12 @@ fn define(region: Str, base: Celsius, cities: [(Text, Int)]) {
 // Two runs of one member revise January 2. The later one has nothing for Turku.
 fn post_a_revision() {
   for day in [1, 2] { _ = declare(issued_on(day), date(2), date(2)) }
-  _ = post(1, [reading("oslo", 2, 0, 10), reading("bergen", 2, 0, 16), reading("turku", 2, 0, 0)])
-  _ = post(2, [reading("oslo", 2, 0, 6), reading("bergen", 2, 0, 14)])
+  _ = post(issued_on(1), [
+    reading("oslo", date(2), 0, 10),
+    reading("bergen", date(2), 0, 16),
+    reading("turku", date(2), 0, 0),
+  ])
+  _ = post(issued_on(2), [reading("oslo", date(2), 0, 6), reading("bergen", date(2), 0, 14)])
 }
 
 fn before_and_after(region: Str) -> Text {
@@ -480,7 +510,7 @@ test "regions that share a city each give it their own base and population" {
     expect change_in_north().json_at("to.complete") == "true"
     expect report_on("east", "change").json_at("to.complete") == "false"
 
-    _ = post(2, [reading("turku", 2, 0, 4), reading("oslo", 2, 0, 2)])
+    _ = post(issued_on(2), [reading("turku", date(2), 0, 4), reading("oslo", date(2), 0, 2)])
     expect before_and_after("north") == "6.5000 13.0000"
     expect before_and_after("east") == "9.5000 8.5000"
     expect report_on("east", "demand").json_at("total") == "8.5000"
@@ -644,7 +674,7 @@ test "the server agrees with a plain model, in whatever order the pieces come" (
         celsius = any_celsius(edit rng)
         match delivery {
           :forecast(run, city, day, member) => {
-            readings.get_or_insert(run, []).push(reading(city, day, member, celsius))
+            readings.get_or_insert(run, []).push(reading(city, date(day), member, celsius))
             world.cells[(run, city, day, member)] = F64(celsius)
           }
           :observation(city, day) => {
@@ -654,7 +684,7 @@ test "the server agrees with a plain model, in whatever order the pieces come" (
         }
       }
 
-      for run, of_run in readings { expect post_to(run, of_run).status() == 200 }
+      for run, of_run in readings { expect post(run, of_run).status() == 200 }
       expect observe(observations).status() == 200
       if rng.below(4) == 0 {
         region = regions[rng.below(2)]
@@ -674,9 +704,8 @@ test "a reader can change nothing, and a stranger can see nothing" {
   with_server(() => {
     expect declare(issued_on(1), date(1), date(1), by: analyst()).status() == 403
     expect delete(issued_on(1), by: analyst()).status() == 403
-    expect analyst().post("{run_path(issued_on(1))}/temperatures", `{"temperatures":[]}`).status()
-      == 403
-    expect analyst().post("/observations", `{"observations":[]}`).status() == 403
+    expect post(issued_on(1), [], by: analyst()).status() == 403
+    expect observe([], by: analyst()).status() == 403
     for path in [
       "/models/gefs/runs", "/regions/north/demand?model=gefs", "/regions/north/change?model=gefs",
     ] {
@@ -689,10 +718,10 @@ test "an analyst who reads while a piece is posted sees all of it or none" {
   with_server(() => {
     _ = feed().put("/regions/north", north)
     for day in [1, 2] { _ = declare(issued_on(day), date(day), date(2)) }
-    _ = post(1, [reading("oslo", 2, 0, 10), reading("bergen", 2, 0, 10)])
-    piece = [reading("oslo", 2, 0, 9), reading("bergen", 2, 0, 5)]
+    _ = post(issued_on(1), [reading("oslo", date(2), 0, 10), reading("bergen", date(2), 0, 10)])
+    piece = [reading("oslo", date(2), 0, 9), reading("bergen", date(2), 0, 5)]
     replies = simulate(only: [], () => tasks.map_index(2, task => if task == 0 {
-      post(2, piece)
+      post(issued_on(2), piece)
     } else {
       change_in_north()
     }))
@@ -707,11 +736,11 @@ test "another model's runs, issued at the same times, neither show in a report n
     _ = feed().put("/regions/north", north)
     post_a_revision()
     original = change_in_north().body
-    piece = "\{\"temperatures\":[{reading("oslo", 2, 0, -30)}]}"
+    piece = [reading("oslo", date(2), 0, -30)]
     other = "gefs-ext"
     for issued in [issued_on(1), issued_on(2)] {
       expect declare(issued, date(2), date(2), model: other).status() == 201
-      expect feed().post("{run_path(issued, other)}/temperatures", piece).int_at("added") == 1
+      expect post(issued, piece, model: other).int_at("added") == 1
     }
 
     expect declare(issued_on(3), date(3), date(3), model: other).status() == 201
@@ -719,24 +748,23 @@ test "another model's runs, issued at the same times, neither show in a report n
     expect delete(issued_on(1), model: other).status() == 204
     expect change_in_north().body == original
     expect delete(issued_on(2)).status() == 204
-    expect feed().post("{run_path(issued_on(2), other)}/temperatures", piece).int_at("unchanged")
-      == 1
+    expect post(issued_on(2), piece, model: other).int_at("unchanged") == 1
   })
 }
 
 test "a piece that's posted while its run is removed doesn't turn up in the next one" {
   with_server(() => {
     _ = declare(issued_on(1), date(1), date(1))
-    piece = [reading("oslo", 1, 0, 5)]
+    piece = [reading("oslo", date(1), 0, 5)]
     replies = simulate(only: [], () => tasks.map_index(2, task => if task == 0 {
-      post(1, piece)
+      post(issued_on(1), piece)
     } else {
       delete(issued_on(1))
     }))
 
     expect replies[0].status() is 200 | 404 and replies[1].status() == 204
     expect declare(issued_on(1), date(1), date(1)).status() == 201
-    expect post(1, piece).int_at("added") == 1
+    expect post(issued_on(1), piece).int_at("added") == 1
   })
 }
 
@@ -749,7 +777,8 @@ test "a value at a limit is taken, and one just past it is refused" {
 
     _ = declare(issued_on(1), date(1), date(1))
     for (celsius, status) in [("100", 200), ("-100", 200), ("100.01", 400), ("-100.01", 400)] {
-      expect post(1, [reading("oslo", 1, 0, 5).replace("5.00", celsius)]).status() == status
+      expect post(issued_on(1), [reading("oslo", date(1), 0, 5).replace("5.00", celsius)]).status()
+        == status
       expect observe([observation("oslo", date(1), 5).replace("5.00", celsius)]).status() == status
     }
 
@@ -763,9 +792,9 @@ test "a value at a limit is taken, and one just past it is refused" {
 
 // A run of one day, with enough cities that it takes three batches to remove.
 fn post_a_large_run() -> List<Text> {
-  piece = List.filled_by(401, at => reading("city-{at}", 1, 0, 5))
+  piece = List.filled_by(401, at => reading("city-{at}", date(1), 0, 5))
   expect declare(issued_on(1), date(1), date(1)).status() == 201
-  expect post(1, piece).int_at("added") == 401
+  expect post(issued_on(1), piece).int_at("added") == 401
   piece
 }
 
@@ -774,11 +803,11 @@ test "a large run is gone at once, and can be declared again at once, with nothi
     piece = post_a_large_run()
     expect delete(issued_on(1)).status() == 204
     expect declare(issued_on(1), date(1), date(2), members: 3).status() == 201
-    expect post(1, piece).int_at("added") == 401
+    expect post(issued_on(1), piece).int_at("added") == 401
 
     expect delete(issued_on(1)).status() == 204
     expect analyst().get("/models/gefs/runs").int_at("runs.size") == 0
-    expect post(1, piece).status() == 404 and delete(issued_on(1)).status() == 404
+    expect post(issued_on(1), piece).status() == 404 and delete(issued_on(1)).status() == 404
   })
 }
 
@@ -790,7 +819,8 @@ test "whatever fails, a large run is kept whole or removed, and then its room is
     power_loss()
     start([])
     if analyst().get("/models/gefs/runs").int_at("runs.size") == 1 {
-      expect first_try.end is not :status(204) and post(1, piece).int_at("unchanged") == 401
+      expect first_try.end is not :status(204)
+        and post(issued_on(1), piece).int_at("unchanged") == 401
     } else {
       expect becomes_true(1m, () => stored_rows("ensembles").is_empty())
     }
@@ -809,8 +839,8 @@ test "a large run that's declared while it's removed keeps none of its temperatu
     expect statuses[0] == 204 and statuses[1..].all(status => status is 200 | 201 | 409)
     expect declare(issued_on(1), date(1), date(1)).status()
       == if statuses.has(201) { 200 } else { 201 }
-    expect post(1, piece).int_at("added") == 401
-    expect consistently(5s, () => post(1, piece[..1]).int_at("unchanged") == 1)
+    expect post(issued_on(1), piece).int_at("added") == 401
+    expect consistently(5s, () => post(issued_on(1), piece[..1]).int_at("unchanged") == 1)
   })
 }
 
@@ -839,13 +869,13 @@ test "a run with a mistyped year is refused, and the feed can then send it right
     define("north", 18, [("oslo", 1)])
     for (day, celsius) in [(1, 8), (2, 7)] {
       expect declare(issued_on(day), date(3), date(3)).status() == 201
-      post_members(day, "oslo", 3, [Celsius.units(celsius * 100)])
+      post_members(issued_on(day), "oslo", date(3), [Celsius.units(celsius * 100)])
     }
 
     last_year = "2026-01-03T00:00:00Z"
     refusal = declare(last_year, date(3), date(3))
     expect is_too_far_ahead(refusal) and refusal.text_at("message").contains("300 days")
-    expect post_to(last_year, [reading("oslo", 3, 0, 2)]).status() == 404
+    expect post(last_year, [reading("oslo", date(3), 0, 2)]).status() == 404
     expect analyst().get("/models/gefs/runs").int_at("runs.size") == 2
 
     expect is_too_far_ahead(declare(issued_on(3), "2028-01-03", "2028-01-03"))
@@ -853,7 +883,7 @@ test "a run with a mistyped year is refused, and the feed can then send it right
     expect change_in_north().json_at("provisional") == "false"
 
     expect declare(issued_on(3), date(3), date(3)).status() == 201
-    post_members(3, "oslo", 3, [2])
+    post_members(issued_on(3), "oslo", date(3), [2])
     expect before_and_after("north") == "11.0000 16.0000"
     expect change_in_north().json_at("totals.parts.revised") == "5.0000"
 
@@ -929,10 +959,10 @@ test "a run that was stored too far ahead is used like any other, until it's del
     expect is_refused(declare(issued_on(1), far_day, "9999-12-31"), 409, "run_differs")
 
     define("north", 18, [("oslo", 1)])
-    expect post(1, [reading("oslo", 1, 0, 2).replace(date(1), far_day)]).int_at("added") == 1
+    expect post(issued_on(1), [reading("oslo", far_day, 0, 2)]).int_at("added") == 1
     expect demand().json_at("total") == "16.0000"
     _ = declare(issued_on(2), date(2), date(2))
-    post_members(2, "oslo", 2, [8])
+    post_members(issued_on(2), "oslo", date(2), [8])
     expect change_in_north().json_at("left_out")
       == `[{"day":"9999-12-30","reason":"beyond_later_run"}]`
 
@@ -966,7 +996,7 @@ test "a mistyped run that races a removal and a good declaration is never the on
       | (409, "run_differs" | "being_removed")
     expect declare(issued_on(1), date(1), date(1)).status()
       == if replies[2].status() == 201 { 200 } else { 201 }
-    expect post(1, piece).int_at("added") == 401
+    expect post(issued_on(1), piece).int_at("added") == 401
   })
 }
 
@@ -986,11 +1016,9 @@ fn post_whole_run(
   celsius: Celsius,
   model: Str = "gefs",
 ) {
-  path = run_path(issued, model)
   expect declare(issued, date(first_day), date(last_day), model: model).status() == 201
   for day in first_day..=last_day {
-    piece = ["oslo", "bergen"].map(city => reading(city, day, 0, celsius)).join(",")
-    expect feed().post("{path}/temperatures", "\{\"temperatures\":[{piece}]}").status() == 200
+    expect post(issued, readings_in_both(date(day), celsius), model).status() == 200
   }
 }
 
@@ -1006,7 +1034,7 @@ test "a period's day has the latest complete forecast of it, until it's past and
     (long, short) = (issued_on(1), issued_on(3))
     post_whole_run(long, 1, 5, 8)
     _ = declare(issued_on(2), date(2), date(5))
-    for day in 2..=5 { post_members(2, "oslo", day, [-30]) }
+    for day in 2..=5 { post_members(issued_on(2), "oslo", date(day), [-30]) }
 
     // This run begins on January 4, but January 3 isn't past, so its observation doesn't count.
     post_whole_run(short, 4, 4, 6)
@@ -1029,7 +1057,7 @@ test "a period's parameters are checked, and then its region, model and run are 
     _ = feed().put("/regions/north", north)
     expect period().status() == 404
     _ = declare(issued_on(1), date(1), date(1))
-    post_members(1, "oslo", 1, [8])
+    post_members(issued_on(1), "oslo", date(1), [8])
     expect period().status() == 404 and period("&normal=12.5").status() == 404
     post_whole_run(issued_on(2), 2, 3, 8)
     expect period().status() == 200 and period("&to=").body == period().body
@@ -1104,7 +1132,7 @@ test "a period is followed through a short run, late observations, a slow run an
     expect period().json_at("days.0")
       == `{"day":"2027-01-01","degree_days":11.5000,"part":"observed","change":1.5000,"run":"2027-01-01T00:00:00.000Z","observed_population":1}`
     _ = observe([observation("oslo", date(1), 20)])
-    _ = observe([observation("oslo", date(2), 7), observation("bergen", date(2), 7)])
+    _ = observe(observations_in_both(date(2), 7))
     observed = period()
     expect observed.json_at("days.0")
       == `{"day":"2027-01-01","degree_days":4.0000,"part":"observed","change":-6.0000,"run":null,"observed_population":4}`
@@ -1113,7 +1141,7 @@ test "a period is followed through a short run, late observations, a slow run an
     expect step_at(observed, 1) == "40.0000 38.0000 4.0000 0.0000 -6.0000"
 
     _ = declare(issued_on(3), date(3), date(5), members: 2)
-    for day in 3..=5 { post_members(3, "oslo", day, [5]) }
+    for day in 3..=5 { post_members(issued_on(3), "oslo", date(day), [5]) }
     partial = period()
     for field in ["population", "steps", "days", "total", "settled"] {
       expect partial.json_at(field) == observed.json_at(field)
@@ -1127,8 +1155,8 @@ test "a period is followed through a short run, late observations, a slow run an
       == `[{"day":"2027-01-03","part":"revised","population":3,"before":12.0000,"after":13.0000,"change":1.0000},{"day":"2027-01-04","part":"revised","population":3,"before":10.0000,"after":13.0000,"change":3.0000}]`
 
     for day in 3..=5 {
-      _ = post(3, [reading("oslo", day, 1, 21)])
-      post_members(3, "bergen", day, [5, 5])
+      _ = post(issued_on(3), [reading("oslo", date(day), 1, 21)])
+      post_members(issued_on(3), "bergen", date(day), [5, 5])
     }
 
     whole = period()
@@ -1191,7 +1219,7 @@ test "a period uses a run that was stored too far ahead, however many have come 
     start(["OLD_DATA=saved"])
     _ = feed().put("/regions/north", north)
     far_day = "9999-12-30"
-    _ = post(1, ["oslo", "bergen"].map(city => reading(city, 1, 0, 2).replace(date(1), far_day)))
+    _ = post(issued_on(1), readings_in_both(far_day, 2))
     for day in 2..=4 { post_whole_run(issued_on(day), day, day, 8) }
     reply = period_of(far_day, far_day, "&limit=1")
     expect step_at(reply, 0) == "16.0000 16.0000 0.0000 0.0000 0.0000"
@@ -1276,7 +1304,7 @@ test "an arriving run isn't compared with the normal, and once it's in, moves a 
     post_a_long_run_and_a_short()
     earlier = first_six_days("&normal=12.5&limit=1")
     _ = declare(issued_on(3), date(3), date(5))
-    for day in 3..=5 { post_members(3, "oslo", day, [5]) }
+    for day in 3..=5 { post_members(issued_on(3), "oslo", date(day), [5]) }
     partial = first_six_days("&normal=12.5&limit=1")
     for field in ["population", "steps", "days", "total", "settled"] {
       expect partial.json_at(field) == earlier.json_at(field)
@@ -1286,7 +1314,7 @@ test "an arriving run isn't compared with the normal, and once it's in, moves a 
     expect partial.json_at("arriving.change") == "4.0000"
     expect partial.json_at("arriving") == first_six_days("").json_at("arriving")
 
-    for day in 3..=5 { post_members(3, "bergen", day, [5]) }
+    for day in 3..=5 { post_members(issued_on(3), "bergen", date(day), [5]) }
     whole = first_six_days("&normal=12.5")
     expect step_at(whole, 0) == "75.0000 65.0000 0.0000 -10.0000 0.0000"
     expect step_at(whole, 1) == "65.0000 69.0000 4.0000 0.0000 0.0000"
@@ -1312,9 +1340,9 @@ test "an analyst who follows a period while feeds write sees it as it was at one
     _ = feed().put("/regions/north", north)
     post_whole_run(issued_on(1), 1, 2, 8)
     _ = declare(issued_on(2), date(2), date(2))
-    post_members(2, "oslo", 2, [6])
+    post_members(issued_on(2), "oslo", date(2), [6])
     replies = simulate(only: [], () => tasks.map_index(3, task => match task {
-      0 => post(2, [reading("bergen", 2, 0, 2)])
+      0 => post(issued_on(2), [reading("bergen", date(2), 0, 2)])
       1 => delete(issued_on(1))
       else => period()
     }))
@@ -1335,13 +1363,13 @@ fn post_at_random(edit archive: Archive, run: Issue, edit rng: random.Rng) {
       for member in 0..run.members {
         if has_gaps and rng.below(3) == 0 { continue }
         celsius = any_celsius(edit rng)
-        readings.push(reading(city, day, member, celsius))
+        readings.push(reading(city, date(day), member, celsius))
         archive.cells[(run.name(), city, day, member)] = celsius.units
       }
     }
   }
 
-  expect post_to(run.name(), readings).status() == 200
+  expect post(run.name(), readings).status() == 200
 }
 
 // A run may be issued before others that are stored, or take the place of one.
@@ -1438,30 +1466,24 @@ fn with_north(scenario: fn()) {
 
 fn under_key(key: Str) -> TestClient { feed().with_header("idempotency-key", key) }
 
-// A piece that gives both cities that temperature.
-fn piece_for(day: Int, celsius: Celsius) -> Text {
-  readings = ["oslo", "bergen"].map(city => reading(city, day, 0, celsius))
-  "\{\"temperatures\":[{readings.join(",")}]}"
-}
-
 fn runs_listed() -> Int { analyst().get("/models/gefs/runs").int_at("runs.size") }
 
 test "a piece that's repeated under its key is stored if its run lacks it, and undoes no correction" {
   with_north(() => {
-    (path, piece) = ("{run_path(issued_on(1))}/temperatures", piece_for(1, 8))
-    expect declare(issued_on(1), date(1), date(2)).status() == 201
-    expect under_key("k1").post(path, piece).status() == 200
-    expect delete(issued_on(1)).status() == 204
-    expect under_key("k1").post(path, piece).status() == 404
+    (issued, piece, keyed) = (issued_on(1), readings_in_both(date(1), 8), under_key("k1"))
+    expect declare(issued, date(1), date(2)).status() == 201
+    expect post(issued, piece, by: keyed).status() == 200
+    expect delete(issued).status() == 204
+    expect post(issued, piece, by: keyed).status() == 404
 
-    expect declare(issued_on(1), date(1), date(1)).status() == 201
-    expect under_key("k1").post(path, piece).int_at("added") == 2
+    expect declare(issued, date(1), date(1)).status() == 201
+    expect post(issued, piece, by: keyed).int_at("added") == 2
     expect demand().int_at("run.received") == 2 and demand().json_at("total") == "10.0000"
 
-    expect feed().post(path, piece_for(1, 2)).int_at("corrected") == 2
-    expect under_key("k1").post(path, piece).status() == 200
+    expect post(issued, readings_in_both(date(1), 2)).int_at("corrected") == 2
+    expect post(issued, piece, by: keyed).status() == 200
     expect demand().json_at("total") == "16.0000"
-    expect is_refused(under_key("k1").post(path, piece_for(1, 5)), 409, "key_reused")
+    expect is_refused(post(issued, readings_in_both(date(1), 5), by: keyed), 409, "key_reused")
   })
 }
 
@@ -1494,8 +1516,7 @@ fn Write.send(self, client: TestClient) -> Reply {
   match self {
     :declaration(run) => declare(issued_on(1), date(1), date(run.last_day), by: client)
     :piece(day, cities, celsius) => {
-      readings = cities.map(city => reading(city, day, 0, celsius)).join(",")
-      client.post("{run_path(issued_on(1))}/temperatures", "\{\"temperatures\":[{readings}]}")
+      post(issued_on(1), cities.map(city => reading(city, date(day), 0, celsius)), by: client)
     }
     :deletion => delete(issued_on(1), by: client)
   }
@@ -1645,7 +1666,7 @@ test "the default change is from the region's last complete run, or else from th
   with_north(() => {
     post_runs_around_an_outage()
     original = change_in_north().body
-    for day in 2..=5 { post_members(2, "oslo", day, [5]) }
+    for day in 2..=5 { post_members(issued_on(2), "oslo", date(day), [5]) }
     expect change_in_north().body == original
 
     define("east", 18, [("oslo", 3)])
@@ -1716,8 +1737,8 @@ table documented_parameters(method: Str, pattern: Str) -> List<Text> {
 table effective_body(method: Str, pattern: Str) -> Text {
   "PUT"  | "/regions/:name"              => north.replace("18.00", "12")
   "PUT"  | "/models/:model/runs/:issued" => run_body(date(4), date(4), 1)
-  "POST" | "/observations"               => `{"observations":[{"city":"oslo","day":"2027-01-01","celsius":5}]}`
-  "POST" | _                             => piece_for(3, -20)
+  "POST" | "/observations"               => observed_body([observation("oslo", date(1), 5)])
+  "POST" | _                             => forecast_body(readings_in_both(date(3), -20))
   _      | _                             => ""
 }
 
@@ -1775,33 +1796,23 @@ test "a parameter is known by its decoded name, and an unknown one comes before 
   })
 }
 
-fn observe_saying(correct_old: Bool, observations: [Text]) -> Reply {
-  body = "\{\"observations\":[{observations.join(",")}],\"correct_old\":{correct_old}}"
-  feed().post("/observations", body)
-}
-
-fn in_both(day: Str, celsius: Celsius) -> List<Text> {
-  [observation("oslo", day, celsius), observation("bergen", day, celsius)]
-}
-
 fn is_old_observation(reply: Reply) -> Bool { is_refused(reply, 409, "old_observation") }
 
 test "an observation with last year's date overwrites an old one only if the feed says so" {
   with_north(() => {
     (issued, old_day) = ("2026-01-06T00:00:00Z", "2026-01-05")
     expect declare(issued, "2026-01-06", "2026-01-06").status() == 201
-    readings = piece_for(6, 8).replace("2027", "2026")
-    expect feed().post("{run_path(issued)}/temperatures", readings).status() == 200
-    expect observe(in_both(old_day, 8)).status() == 200
+    expect post(issued, readings_in_both("2026-01-06", 8)).status() == 200
+    expect observe(observations_in_both(old_day, 8)).status() == 200
     settled = period_of(old_day, old_day)
     expect settled.json_at("settled") == "true" and settled.json_at("total") == "10.0000"
 
-    piece = in_both(old_day, -2) + in_both(date(5), -2)
+    piece = observations_in_both(old_day, -2) + observations_in_both(date(5), -2)
     refusal = observe(piece)
     expect is_old_observation(refusal) and period_of(old_day, old_day).body == settled.body
     expect refusal.text_at("message").contains("oslo on 2026-01-05")
 
-    expect observe_saying(true, piece).body == `{"added":2,"corrected":2,"unchanged":0}`
+    expect observe(piece, correct_old: true).body == `{"added":2,"corrected":2,"unchanged":0}`
     expect period_of(old_day, old_day).json_at("total") == "20.0000"
     expect observe(piece).body == `{"added":0,"corrected":0,"unchanged":4}`
   })
@@ -1814,7 +1825,7 @@ test "a day is old after 300 days, and just the value that a piece leaves there 
     expect observe([stored, observation("oslo", recent_day, 8)]).status() == 200
     expect observe([observation("oslo", recent_day, 2)]).status() == 200
     expect is_old_observation(observe([changed]))
-    expect is_old_observation(observe_saying(false, [changed]))
+    expect is_old_observation(observe([changed], correct_old: false))
     expect is_refused(observe([changed, observation("oslo", date(10), 2)]), 400, "in_the_future")
     expect observe([changed, stored]).status() == 200
     added = [observation("bergen", old_day, 8), observation("bergen", old_day, 2)]
@@ -1846,12 +1857,12 @@ test "an old day's observation changes only when the feed asks, as the days go b
       for (key, celsius) in piece { after[key] = celsius }
       lost = stored.keys().filter(key => today - key.1 > 300 and after.get(key) != stored.get(key))
 
-      word = rng.below(3)
-      sent = as_observations(piece)
-      reply = if word == 0 { observe(sent) } else { observe_saying(word == 1, sent) }
+      words: List<Bool?> = [none, true, false]
+      correct_old = words[rng.below(3)]
+      reply = observe(as_observations(piece), correct_old)
       if piece.any(((key, _)) => key.1 > today) {
         expect is_refused(reply, 400, "in_the_future")
-      } else if word != 1 and not lost.is_empty() {
+      } else if correct_old != some(true) and not lost.is_empty() {
         expect is_old_observation(reply) and lost.any(((city, day)) => {
           reply.text_at("message").contains("{city} on {Date.from_day_number(day)}")
         })
@@ -1879,7 +1890,8 @@ test "of feeds that give an old day different values at once, just the first is 
 
 test "a period isn't settled until its last day is over" {
   with_north(() => {
-    expect observe(in_both(date(8), 8) + in_both(date(9), 8)).status() == 200
+    expect observe(observations_in_both(date(8), 8) + observations_in_both(date(9), 8)).status()
+      == 200
     post_whole_run(issued_on(10), 10, 10, 8)
     expect period_of(date(8), date(8)).json_at("settled") == "true"
     early = period_of(date(8), date(9))
