@@ -253,7 +253,7 @@ fn demand(query: Str = "") -> Reply { report_on("north", "demand", query) }
 test "a run's demand fills in as it arrives, and has a total once the region's cities are in" {
   with_server(() => {
     expect demand().status() == 404
-    _ = feed().put("/regions/north", north)
+    define_north()
     expect demand().status() == 404
 
     _ = declare(issued_on(1), date(1), date(2), members: 2)
@@ -349,11 +349,10 @@ test "whatever fails, observations are saved whole or not at all, and kept once 
   })
 }
 
-fn change_in_north(query: Str = "") -> Reply { report_on("north", "change", query) }
+fn change(query: Str = "") -> Reply { report_on("north", "change", query) }
 
 test "a change is explained at each stage of a new run's arrival" {
-  with_server(() => {
-    _ = feed().put("/regions/north", north)
+  with_north(() => {
     _ = declare(issued_on(1), date(1), date(2), members: 2)
     for day in [1, 2] {
       post_members(issued_on(1), "oslo", date(day), [8, 28])
@@ -361,71 +360,68 @@ test "a change is explained at each stage of a new run's arrival" {
     }
 
     _ = declare(issued_on(2), date(2), date(3), members: 2)
-    empty = change_in_north()
+    empty = change()
     expect empty.json_at("totals.change") == "0.0000" and empty.int_at("left_out.size") == 3
 
     // Oslo's cold member comes first. It's compared with itself, and not with the old mean.
     post_members(issued_on(2), "oslo", date(2), [7])
     post_members(issued_on(2), "oslo", date(3), [10, 10])
-    partial = change_in_north()
+    partial = change()
     expect partial.json_at("days")
       == `[{"day":"2027-01-02","part":"revised","population":3,"before":10.0000,"after":11.0000,"change":1.0000}]`
     expect partial.json_at("left_out.1") == `{"day":"2027-01-03","reason":"run_incomplete"}`
 
     post_members(issued_on(2), "oslo", date(2), [7, 28])
     for day in [2, 3] { post_members(issued_on(2), "bergen", date(day), [16, 16]) }
-    complete = change_in_north()
+    complete = change()
     expect complete.json_at("totals.parts")
       == `{"revised":0.6250,"newly_covered":6.5000,"observed":0.0000}`
     expect complete.json_at("left_out") == `[{"day":"2027-01-01","reason":"awaiting_observations"}]`
     expect complete.json_at("provisional") == "true"
 
     _ = observe([observation("oslo", date(1), 15)])
-    expect change_in_north().json_at("totals.parts.observed") == "-2.0000"
-    expect change_in_north().json_at("provisional") == "true"
+    expect change().json_at("totals.parts.observed") == "-2.0000"
+    expect change().json_at("provisional") == "true"
 
     _ = observe([observation("bergen", date(1), 19)])
-    settled = change_in_north()
+    settled = change()
     expect settled.json_at("provisional") == "false"
     expect settled.json_at("totals")
       == `{"before":8.0000,"after":13.3750,"change":5.3750,"parts":{"revised":0.6250,"newly_covered":6.5000,"observed":-1.7500}}`
 
     // Later weather doesn't rewrite what these two runs disagreed about.
     _ = observe(observations_in_both(date(2), -20))
-    expect change_in_north().body == settled.body
+    expect change().body == settled.body
   })
 }
 
 test "the runs to compare are the model's last two, unless they're named" {
-  with_server(() => {
-    _ = feed().put("/regions/north", north)
+  with_north(() => {
     for model in ["gef", "gefs-ext"] {
       expect declare(issued_on(1), date(1), date(5), model: model).status() == 201
     }
 
     _ = declare(issued_on(4), date(4), date(5))
-    expect change_in_north().status() == 404
+    expect change().status() == 404
     for day in [2, 3] { _ = declare(issued_on(day), date(day), date(5)) }
     for (query, from, to) in [
       ("", 3, 4),
       ("&to={issued_on(3)}", 2, 3),
       ("&from={issued_on(2)}", 2, 4),
     ] {
-      reply = change_in_north(query)
+      reply = change(query)
       expect reply.text_at("from.issued") == issued_on(from)
       expect reply.text_at("to.issued") == issued_on(to)
     }
 
-    expect change_in_north("&from={issued_on(4)}").status() == 400
-    expect change_in_north("&from={issued_on(3)}&to={issued_on(2)}").status() == 400
-    expect change_in_north("&from={issued_on(1)}").status() == 404
+    expect change("&from={issued_on(4)}").status() == 400
+    expect change("&from={issued_on(3)}&to={issued_on(2)}").status() == 400
+    expect change("&from={issued_on(1)}").status() == 404
   })
 }
 
 test "runs that are issued on the same day are kept apart" {
-  with_server(() => {
-    _ = feed().put("/regions/north", north)
-
+  with_north(() => {
     // The run of 06:00 arrives first, and the one of 12:00 reaches a day further.
     for (hour, last_day, celsius) in [(6, 1, 8), (0, 1, 10), (12, 2, 7)] {
       issued = issued_on(1, hour)
@@ -438,25 +434,28 @@ test "runs that are issued on the same day are kept apart" {
 
     // Every run still covers this day, so its observation plays no part.
     _ = observe([observation("oslo", date(1), -20)])
-    morning = change_in_north("&to={issued_on(1, 6)}")
+    morning = change("&to={issued_on(1, 6)}")
     expect morning.text_at("from.issued") == issued_on(1, 0)
     expect morning.json_at("totals")
       == `{"before":8.0000,"after":10.0000,"change":2.0000,"parts":{"revised":2.0000,"newly_covered":0.0000,"observed":0.0000}}`
     expect morning.json_at("left_out") == "[]" and morning.json_at("provisional") == "false"
-    expect change_in_north().json_at("totals.parts")
+    expect change().json_at("totals.parts")
       == `{"revised":1.0000,"newly_covered":11.0000,"observed":0.0000}`
-    expect change_in_north("&from={issued_on(1, 6)}&to={issued_on(1, 0)}").status() == 400
+    expect change("&from={issued_on(1, 6)}&to={issued_on(1, 0)}").status() == 400
 
     expect delete(issued_on(1, 6)).status() == 204
-    expect change_in_north().json_at("totals.parts")
+    expect change().json_at("totals.parts")
       == `{"revised":3.0000,"newly_covered":11.0000,"observed":0.0000}`
   })
 }
 
-fn define(region: Str, base: Celsius, cities: [(Text, Int)]) {
+fn region_body(base: Celsius, cities: [(Text, Int)]) -> Text {
   listed = cities.map(((name, people)) => "\{\"name\":\"{name}\",\"population\":{people}}")
-  body = "\{\"base\":{base},\"cities\":[{listed.join(",")}]}"
-  expect feed().put("/regions/{region}", body).status() is 200 | 201
+  "\{\"base\":{base},\"cities\":[{listed.join(",")}]}"
+}
+
+fn define(region: Str, base: Celsius, cities: [(Text, Int)]) {
+  expect feed().put("/regions/{region}", region_body(base, cities)).status() is 200 | 201
 }
 
 // Two runs of one member revise January 2. The later one has nothing for Turku.
@@ -476,10 +475,9 @@ fn before_and_after(region: Str) -> Text {
 }
 
 test "redefining a region changes its reports on old runs, and nothing that was posted" {
-  with_server(() => {
-    _ = feed().put("/regions/north", north)
+  with_north(() => {
     post_a_revision()
-    original = change_in_north().body
+    original = change().body
     expect before_and_after("north") == "6.5000 10.0000"
 
     // Bergen was above this base in the earlier run.
@@ -492,22 +490,21 @@ test "redefining a region changes its reports on old runs, and nothing that was 
     // A run that was complete isn't any more, and the new city doesn't look like a change.
     define("north", 18, [("oslo", 3), ("bergen", 1), ("turku", 100)])
     expect before_and_after("north") == "6.5000 10.0000" and demand().json_at("total") == "null"
-    expect change_in_north().json_at("to.incomplete_cities") == `["turku"]`
-    expect change_in_north().json_at("provisional") == "true"
+    expect change().json_at("to.incomplete_cities") == `["turku"]`
+    expect change().json_at("provisional") == "true"
 
-    _ = feed().put("/regions/north", north)
-    expect change_in_north().body == original
+    define_north()
+    expect change().body == original
   })
 }
 
 test "regions that share a city each give it their own base and population" {
-  with_server(() => {
-    _ = feed().put("/regions/north", north)
+  with_north(() => {
     define("east", 12, [("turku", 3), ("oslo", 1)])
     post_a_revision()
     expect before_and_after("north") == "6.5000 10.0000"
     expect before_and_after("east") == "2.0000 6.0000"
-    expect change_in_north().json_at("to.complete") == "true"
+    expect change().json_at("to.complete") == "true"
     expect report_on("east", "change").json_at("to.complete") == "false"
 
     _ = post(issued_on(2), [reading("turku", date(2), 0, 4), reading("oslo", date(2), 0, 2)])
@@ -715,15 +712,14 @@ test "a reader can change nothing, and a stranger can see nothing" {
 }
 
 test "an analyst who reads while a piece is posted sees all of it or none" {
-  with_server(() => {
-    _ = feed().put("/regions/north", north)
+  with_north(() => {
     for day in [1, 2] { _ = declare(issued_on(day), date(day), date(2)) }
     _ = post(issued_on(1), [reading("oslo", date(2), 0, 10), reading("bergen", date(2), 0, 10)])
     piece = [reading("oslo", date(2), 0, 9), reading("bergen", date(2), 0, 5)]
     replies = simulate(only: [], () => tasks.map_index(2, task => if task == 0 {
       post(issued_on(2), piece)
     } else {
-      change_in_north()
+      change()
     }))
 
     seen = (replies[1].int_at("to.received"), replies[1].json_at("totals.change"))
@@ -732,10 +728,9 @@ test "an analyst who reads while a piece is posted sees all of it or none" {
 }
 
 test "another model's runs, issued at the same times, neither show in a report nor go with a run" {
-  with_server(() => {
-    _ = feed().put("/regions/north", north)
+  with_north(() => {
     post_a_revision()
-    original = change_in_north().body
+    original = change().body
     piece = [reading("oslo", date(2), 0, -30)]
     other = "gefs-ext"
     for issued in [issued_on(1), issued_on(2)] {
@@ -744,9 +739,9 @@ test "another model's runs, issued at the same times, neither show in a report n
     }
 
     expect declare(issued_on(3), date(3), date(3), model: other).status() == 201
-    expect change_in_north().body == original
+    expect change().body == original
     expect delete(issued_on(1), model: other).status() == 204
-    expect change_in_north().body == original
+    expect change().body == original
     expect delete(issued_on(2)).status() == 204
     expect post(issued_on(2), piece, model: other).int_at("unchanged") == 1
   })
@@ -782,10 +777,9 @@ test "a value at a limit is taken, and one just past it is refused" {
       expect observe([observation("oslo", date(1), 5).replace("5.00", celsius)]).status() == status
     }
 
-    cities = List.filled_by(501, at => "\{\"name\":\"city-{at}\",\"population\":1}")
+    cities = List.filled_by(501, at => ("city-{at}", 1))
     for (count, status) in [(501, 400), (500, 201)] {
-      body = "\{\"base\":18,\"cities\":[{cities[..count].join(",")}]}"
-      expect feed().put("/regions/north", body).status() == status
+      expect feed().put("/regions/north", region_body(18, cities[..count])).status() == status
     }
   })
 }
@@ -806,7 +800,7 @@ test "a large run is gone at once, and can be declared again at once, with nothi
     expect post(issued_on(1), piece).int_at("added") == 401
 
     expect delete(issued_on(1)).status() == 204
-    expect analyst().get("/models/gefs/runs").int_at("runs.size") == 0
+    expect runs_listed() == 0
     expect post(issued_on(1), piece).status() == 404 and delete(issued_on(1)).status() == 404
   })
 }
@@ -818,7 +812,7 @@ test "whatever fails, a large run is kept whole or removed, and then its room is
     first_try = simulate(() => delete(issued_on(1)))
     power_loss()
     start([])
-    if analyst().get("/models/gefs/runs").int_at("runs.size") == 1 {
+    if runs_listed() == 1 {
       expect first_try.end is not :status(204)
         and post(issued_on(1), piece).int_at("unchanged") == 401
     } else {
@@ -876,16 +870,16 @@ test "a run with a mistyped year is refused, and the feed can then send it right
     refusal = declare(last_year, date(3), date(3))
     expect is_too_far_ahead(refusal) and refusal.text_at("message").contains("300 days")
     expect post(last_year, [reading("oslo", date(3), 0, 2)]).status() == 404
-    expect analyst().get("/models/gefs/runs").int_at("runs.size") == 2
+    expect runs_listed() == 2
 
     expect is_too_far_ahead(declare(issued_on(3), "2028-01-03", "2028-01-03"))
     expect before_and_after("north") == "10.0000 11.0000"
-    expect change_in_north().json_at("provisional") == "false"
+    expect change().json_at("provisional") == "false"
 
     expect declare(issued_on(3), date(3), date(3)).status() == 201
     post_members(issued_on(3), "oslo", date(3), [2])
     expect before_and_after("north") == "11.0000 16.0000"
-    expect change_in_north().json_at("totals.parts.revised") == "5.0000"
+    expect change().json_at("totals.parts.revised") == "5.0000"
 
     expect is_refused(declare(issued_on(3), "2028-01-03", "2028-01-03"), 409, "run_differs")
   })
@@ -911,7 +905,7 @@ test "a run may begin 300 days after the UTC date of its issue, and no later" {
 
 // What an analyst can see of the model's runs.
 fn runs_and_reports() -> List<Text> {
-  [analyst().get("/models/gefs/runs").body, demand().body, change_in_north().body]
+  [analyst().get("/models/gefs/runs").body, demand().body, change().body]
 }
 
 // A run that's issued in 2024 to 2026, and how many years its feed is out by.
@@ -926,8 +920,7 @@ test "a run with any wrong year in one place is refused, and analysts see no sig
   issued_day = Date.from_day_number(19_723 + slip.day)  // from 2024-01-01
   issued = issued_day.start_of_day() + slip.second * 1s
   first_day = Date.from_day_number(issued_day.day_number() + slip.days_ahead)
-  with_server(() => {
-    _ = feed().put("/regions/north", north)
+  with_north(() => {
     post_a_revision()
     seen = runs_and_reports()
     for years in [-slip.years, -1, 1, slip.years] {
@@ -950,9 +943,17 @@ fn main_on_old_data() -> u8 {
   main()
 }
 
-test "a run that was stored too far ahead is used like any other, until it's deleted" {
+// Starts on data from a build that had no limit on how far ahead a run may begin. It has a run of
+// one member, which was issued on January 1 for 9999-12-30.
+fn with_far_run(scenario: fn()) {
   scenarios.run(main_on_old_data, settings: tokens + ["OLD_DATA=save"], () => {
     start(["OLD_DATA=saved"])
+    scenario()
+  })
+}
+
+test "a run that was stored too far ahead is used like any other, until it's deleted" {
+  with_far_run(() => {
     far_day = "9999-12-30"
     expect analyst().get("/models/gefs/runs").text_at("runs.0.first_day") == far_day
     expect declare(issued_on(1), far_day, far_day).status() == 200
@@ -963,8 +964,7 @@ test "a run that was stored too far ahead is used like any other, until it's del
     expect demand().json_at("total") == "16.0000"
     _ = declare(issued_on(2), date(2), date(2))
     post_members(issued_on(2), "oslo", date(2), [8])
-    expect change_in_north().json_at("left_out")
-      == `[{"day":"9999-12-30","reason":"beyond_later_run"}]`
+    expect change().json_at("left_out") == `[{"day":"9999-12-30","reason":"beyond_later_run"}]`
 
     expect delete(issued_on(1)).status() == 204
     expect is_too_far_ahead(declare(issued_on(1), far_day, far_day))
@@ -1000,13 +1000,9 @@ test "a mistyped run that races a removal and a good declaration is never the on
   })
 }
 
-const first_five_days = "&first_day=2027-01-01&last_day=2027-01-05"
-
-fn period_of(first_day: Str, last_day: Str, query: Str = "") -> Reply {
+fn period(first_day: Str, last_day: Str, query: Str = "") -> Reply {
   report_on("north", "period", "&first_day={first_day}&last_day={last_day}{query}")
 }
-
-fn period(query: Str = "") -> Reply { report_on("north", "period", "{first_five_days}{query}") }
 
 // Declares a run of one member, and gives both cities that temperature on all its days.
 fn post_whole_run(
@@ -1029,8 +1025,7 @@ fn column(reply: Reply, list: Str, field: Str) -> Text {
 }
 
 test "a period's day has the latest complete forecast of it, until it's past and observed" {
-  with_server(() => {
-    _ = feed().put("/regions/north", north)
+  with_north(() => {
     (long, short) = (issued_on(1), issued_on(3))
     post_whole_run(long, 1, 5, 8)
     _ = declare(issued_on(2), date(2), date(5))
@@ -1040,30 +1035,35 @@ test "a period's day has the latest complete forecast of it, until it's past and
     post_whole_run(short, 4, 4, 6)
     _ = observe([1, 2, 3].map(day => observation("bergen", date(day), 2)))
     _ = observe([observation("oslo", date(1), 20)])
-    reply = period()
+    reply = period(date(1), date(5))
     expect column(reply, "days", "degree_days") == "4.0000 11.5000 10.0000 12.0000 10.0000"
     expect column(reply, "days", "run") == "null {long} {long} {short} {long}"
     expect column(reply, "days", "observed_population") == "4 1 0 0 0"
     expect reply.int_at("population") == 4 and reply.json_at("total") == "47.5000"
     expect reply.json_at("settled") == "false"
-    expect period_of(date(1), date(1)).json_at("settled") == "true"
-    expect period_of(date(1), date(6)).json_at("total") == "null"
-    expect period("&to={long}").json_at("total") == "50.0000"
+    expect period(date(1), date(1)).json_at("settled") == "true"
+    expect period(date(1), date(6)).json_at("total") == "null"
+    expect period(date(1), date(5), "&to={long}").json_at("total") == "50.0000"
   })
 }
 
 test "a period's parameters are checked, and then its region, model and run are looked up" {
-  with_server(() => {
-    _ = feed().put("/regions/north", north)
-    expect period().status() == 404
+  first_five_days = "&first_day=2027-01-01&last_day=2027-01-05"
+  with_north(() => {
+    expect period(date(1), date(5)).status() == 404
     _ = declare(issued_on(1), date(1), date(1))
     post_members(issued_on(1), "oslo", date(1), [8])
-    expect period().status() == 404 and period("&normal=12.5").status() == 404
+    expect period(date(1), date(5)).status() == 404
+      and period(date(1), date(5), "&normal=12.5").status() == 404
     post_whole_run(issued_on(2), 2, 3, 8)
-    expect period().status() == 200 and period("&to=").body == period().body
-    for day in [1, 3] { expect period("&to={issued_on(day)}").status() == 404 }
-    expect period_of("2027-01-01", "2028-01-01").int_at("days.size") == 366
-    for day in ["0000-01-01", "9999-12-31"] { expect period_of(day, day).int_at("days.size") == 1 }
+    expect period(date(1), date(5)).status() == 200
+      and period(date(1), date(5), "&to=").body == period(date(1), date(5)).body
+    for day in [1, 3] {
+      expect period(date(1), date(5), "&to={issued_on(day)}").status() == 404
+    }
+
+    expect period("2027-01-01", "2028-01-01").int_at("days.size") == 366
+    for day in ["0000-01-01", "9999-12-31"] { expect period(day, day).int_at("days.size") == 1 }
 
     for region in ["north", "south", "North", "n".repeat(3900)] {
       for days in [(date(2), date(1)), (date(1), "2028-01-02"), ("0000-01-01", "9999-12-31")] {
@@ -1109,11 +1109,10 @@ fn step_at(reply: Reply, at: Int) -> Text {
 }
 
 test "a period is followed through a short run, late observations, a slow run and a removal" {
-  with_server(() => {
-    _ = feed().put("/regions/north", north)
+  with_north(() => {
     (a, b) = (issued_on(1), issued_on(2))
     post_whole_run(a, 1, 4, 8)
-    first = period()
+    first = period(date(1), date(5))
     expect first.json_at("steps")
       == `[{"issued":"2027-01-01T00:00:00.000Z","totals":{"before":0.0000,"after":40.0000,"change":40.0000,"parts":{"revised":0.0000,"newly_covered":40.0000,"observed":0.0000}},"covered":4,"skipped":0}]`
     expect first.json_at("days.4")
@@ -1122,18 +1121,18 @@ test "a period is followed through a short run, late observations, a slow run an
     expect first.json_at("arriving") == "null"
 
     post_whole_run(b, 2, 3, 6)
-    short = period()
+    short = period(date(1), date(5))
     expect step_at(short, 1) == "40.0000 44.0000 4.0000 0.0000 0.0000"
     expect column(short, "days", "degree_days") == "10.0000 12.0000 12.0000 10.0000 null"
     expect column(short, "days", "run") == "{a} {b} {b} {a} null"
     expect column(short, "days", "part") == "null revised revised null null"
 
     _ = observe([observation("bergen", date(1), 2)])
-    expect period().json_at("days.0")
+    expect period(date(1), date(5)).json_at("days.0")
       == `{"day":"2027-01-01","degree_days":11.5000,"part":"observed","change":1.5000,"run":"2027-01-01T00:00:00.000Z","observed_population":1}`
     _ = observe([observation("oslo", date(1), 20)])
     _ = observe(observations_in_both(date(2), 7))
-    observed = period()
+    observed = period(date(1), date(5))
     expect observed.json_at("days.0")
       == `{"day":"2027-01-01","degree_days":4.0000,"part":"observed","change":-6.0000,"run":null,"observed_population":4}`
     expect observed.json_at("days.1.degree_days") == "12.0000"
@@ -1142,7 +1141,7 @@ test "a period is followed through a short run, late observations, a slow run an
 
     _ = declare(issued_on(3), date(3), date(5), members: 2)
     for day in 3..=5 { post_members(issued_on(3), "oslo", date(day), [5]) }
-    partial = period()
+    partial = period(date(1), date(5))
     for field in ["population", "steps", "days", "total", "settled"] {
       expect partial.json_at(field) == observed.json_at(field)
     }
@@ -1159,30 +1158,30 @@ test "a period is followed through a short run, late observations, a slow run an
       post_members(issued_on(3), "bergen", date(day), [5, 5])
     }
 
-    whole = period()
+    whole = period(date(1), date(5))
     expect column(whole, "days", "degree_days") == "4.0000 11.0000 8.1250 8.1250 8.1250"
     expect step_at(whole, 2) == "38.0000 39.3750 -5.7500 8.1250 -1.0000"
     expect column(whole, "steps", "covered") == "4 4 5"
     expect whole.json_at("total") == "39.3750" and whole.json_at("settled") == "false"
     expect whole.json_at("arriving") == "null"
-    over = period_of(date(1), date(2))
+    over = period(date(1), date(2))
     expect over.json_at("total") == "15.0000" and over.json_at("settled") == "true"
-    expect period("&to={b}&limit=1").json_at("steps") == "[{observed.json_at("steps.1")}]"
+    expect period(date(1), date(5), "&to={b}&limit=1").json_at("steps")
+      == "[{observed.json_at("steps.1")}]"
 
     expect delete(b).status() == 204
     expect declare(issued_on(2), date(2), date(3)).status() == 201
-    without_b = period()
+    without_b = period(date(1), date(5))
     expect column(without_b, "steps", "skipped") == "0 1"
     expect step_at(without_b, 1) == "40.0000 39.3750 -3.7500 8.1250 -5.0000"
-    empty = period("&to={b}")
+    empty = period(date(1), date(5), "&to={b}")
     expect empty.json_at("steps") == first.json_at("steps")
     expect empty.json_at("arriving.days") == "[]" and empty.json_at("arriving.change") == "0.0000"
   })
 }
 
 test "a day isn't past on the date of issue, and with no forecast it needs every observation" {
-  with_server(() => {
-    _ = feed().put("/regions/north", north)
+  with_north(() => {
     post_whole_run(issued_on(1, 6), 1, 4, -30)
     post_whole_run(issued_on(1), 1, 2, 8, model: "b")
     post_whole_run(issued_on(1, 18), 2, 2, 9, model: "b")
@@ -1203,11 +1202,10 @@ test "a day isn't past on the date of issue, and with no forecast it needs every
 }
 
 test "a period has its last ten steps, unless up to thirty are asked for" {
-  with_server(() => {
-    _ = feed().put("/regions/north", north)
+  with_north(() => {
     for day in 1..=31 { post_whole_run(issued_on(day), day, day, 8) }
     for (query, count) in [("", 10), ("&limit=1", 1), ("&limit=30", 30)] {
-      reply = period_of(date(1), date(31), query)
+      reply = period(date(1), date(31), query)
       expect reply.int_at("steps.size") == count and reply.json_at("total") == "310.0000"
       expect reply.json_at("steps.0.totals.before") == "{310 - 10 * count}.0000"
     }
@@ -1215,13 +1213,12 @@ test "a period has its last ten steps, unless up to thirty are asked for" {
 }
 
 test "a period uses a run that was stored too far ahead, however many have come since" {
-  scenarios.run(main_on_old_data, settings: tokens + ["OLD_DATA=save"], () => {
-    start(["OLD_DATA=saved"])
-    _ = feed().put("/regions/north", north)
+  with_far_run(() => {
+    define_north()
     far_day = "9999-12-30"
     _ = post(issued_on(1), readings_in_both(far_day, 2))
     for day in 2..=4 { post_whole_run(issued_on(day), day, day, 8) }
-    reply = period_of(far_day, far_day, "&limit=1")
+    reply = period(far_day, far_day, "&limit=1")
     expect step_at(reply, 0) == "16.0000 16.0000 0.0000 0.0000 0.0000"
     expect reply.text_at("days.0.run") == issued_on(1)
   })
@@ -1229,17 +1226,14 @@ test "a period uses a run that was stored too far ahead, however many have come 
 
 // The first run comes to 10 degree days on January 1 to 4, and the second to 12 on January 2 and 3.
 fn post_a_long_run_and_a_short() {
-  _ = feed().put("/regions/north", north)
   post_whole_run(issued_on(1), 1, 4, 8)
   post_whole_run(issued_on(2), 2, 3, 6)
 }
 
-fn first_six_days(query: Str) -> Reply { period_of(date(1), date(6), query) }
-
 test "a normal fills out just the days that have no figure, and isn't stored" {
-  with_server(() => {
+  with_north(() => {
     post_a_long_run_and_a_short()
-    filled = first_six_days("&normal=12.5&limit=1")
+    filled = period(date(1), date(6), "&normal=12.5&limit=1")
     expect column(filled, "days", "degree_days")
       == "10.0000 12.0000 12.0000 10.0000 12.5000 12.5000"
     for day in [5, 6] {
@@ -1254,20 +1248,20 @@ test "a normal fills out just the days that have no figure, and isn't stored" {
     expect column(filled, "steps", "covered") == "4"
     expect filled.json_at("total") == "69.0000" and filled.json_at("settled") == "false"
 
-    plain = first_six_days("&limit=1")
+    plain = period(date(1), date(6), "&limit=1")
     expect step_at(plain, 0) == "40.0000 44.0000 4.0000 0.0000 0.0000"
     expect column(plain, "days", "degree_days") == "10.0000 12.0000 12.0000 10.0000 null null"
     expect plain.json_at("total") == "null"
-    expect first_six_days("&normal=&limit=1").body == plain.body
+    expect period(date(1), date(6), "&normal=&limit=1").body == plain.body
 
-    zero = first_six_days("&normal=0&limit=1")
+    zero = period(date(1), date(6), "&normal=0&limit=1")
     expect zero.json_at("steps") == plain.json_at("steps") and zero.json_at("total") == "44.0000"
     expect column(zero, "days", "degree_days") == "10.0000 12.0000 12.0000 10.0000 0.0000 0.0000"
 
-    expect period_of(date(1), date(4), "&normal=200&limit=1").body
-      == period_of(date(1), date(4), "&limit=1").body
+    expect period(date(1), date(4), "&normal=200&limit=1").body
+      == period(date(1), date(4), "&limit=1").body
 
-    beyond = period_of(date(10), date(12), "&normal=0.0001")
+    beyond = period(date(10), date(12), "&normal=0.0001")
     for at in 0..2 {
       expect step_at(beyond, at) == "0.0003 0.0003 0.0000 0.0000 0.0000"
     }
@@ -1276,22 +1270,22 @@ test "a normal fills out just the days that have no figure, and isn't stored" {
 
     for query in ["&normal=12.5", "&normal=mild"] {
       expect refuses_parameter(demand(query), "normal")
-      expect refuses_parameter(change_in_north(query), "normal")
+      expect refuses_parameter(change(query), "normal")
     }
   })
 }
 
 test "a past day with no forecast counts as the normal until every city is observed" {
-  with_server(() => {
+  with_north(() => {
     post_a_long_run_and_a_short()
     _ = observe([observation("bergen", "2026-12-31", 14)])
-    waiting = period_of("2026-12-31", date(2), "&normal=12.5&limit=1")
+    waiting = period("2026-12-31", date(2), "&normal=12.5&limit=1")
     expect column(waiting, "days", "degree_days") == "12.5000 10.0000 12.0000"
     expect waiting.int_at("days.0.observed_population") == 0
     expect step_at(waiting, 0) == "32.5000 34.5000 2.0000 0.0000 0.0000"
 
     _ = observe([observation("oslo", "2026-12-31", 14)])
-    observed = period_of("2026-12-31", date(2), "&normal=12.5&limit=1")
+    observed = period("2026-12-31", date(2), "&normal=12.5&limit=1")
     expect column(observed, "days", "degree_days") == "4.0000 10.0000 12.0000"
     expect observed.int_at("days.0.observed_population") == 4
     expect step_at(observed, 0) == "24.0000 26.0000 2.0000 0.0000 0.0000"
@@ -1300,22 +1294,22 @@ test "a past day with no forecast counts as the normal until every city is obser
 }
 
 test "an arriving run isn't compared with the normal, and once it's in, moves a day from it" {
-  with_server(() => {
+  with_north(() => {
     post_a_long_run_and_a_short()
-    earlier = first_six_days("&normal=12.5&limit=1")
+    earlier = period(date(1), date(6), "&normal=12.5&limit=1")
     _ = declare(issued_on(3), date(3), date(5))
     for day in 3..=5 { post_members(issued_on(3), "oslo", date(day), [5]) }
-    partial = first_six_days("&normal=12.5&limit=1")
+    partial = period(date(1), date(6), "&normal=12.5&limit=1")
     for field in ["population", "steps", "days", "total", "settled"] {
       expect partial.json_at(field) == earlier.json_at(field)
     }
 
     expect column(partial, "arriving.days", "day") == "{date(3)} {date(4)}"
     expect partial.json_at("arriving.change") == "4.0000"
-    expect partial.json_at("arriving") == first_six_days("").json_at("arriving")
+    expect partial.json_at("arriving") == period(date(1), date(6)).json_at("arriving")
 
     for day in 3..=5 { post_members(issued_on(3), "bergen", date(day), [5]) }
-    whole = first_six_days("&normal=12.5")
+    whole = period(date(1), date(6), "&normal=12.5")
     expect step_at(whole, 0) == "75.0000 65.0000 0.0000 -10.0000 0.0000"
     expect step_at(whole, 1) == "65.0000 69.0000 4.0000 0.0000 0.0000"
     expect step_at(whole, 2) == "69.0000 73.5000 4.0000 0.5000 0.0000"
@@ -1336,21 +1330,20 @@ fn outline(reply: Reply) -> Text {
 }
 
 test "an analyst who follows a period while feeds write sees it as it was at one moment" {
-  with_server(() => {
-    _ = feed().put("/regions/north", north)
+  with_north(() => {
     post_whole_run(issued_on(1), 1, 2, 8)
     _ = declare(issued_on(2), date(2), date(2))
     post_members(issued_on(2), "oslo", date(2), [6])
     replies = simulate(only: [], () => tasks.map_index(3, task => match task {
       0 => post(issued_on(2), [reading("bergen", date(2), 0, 2)])
       1 => delete(issued_on(1))
-      else => period()
+      else => period(date(1), date(5))
     }))
 
     // It sees neither write, just the post, just the removal, or both.
     expect outline(replies[2]) is "20.0000, with 1 in and 2.0000 so far" | "20.0000 23.0000"
       | "404 no run up to that one is complete" | "13.0000"
-    expect outline(period()) == "13.0000"
+    expect outline(period(date(1), date(5))) == "13.0000"
   })
 }
 
@@ -1424,7 +1417,7 @@ fn expect_period_as_in(archive: Archive, edit rng: random.Rng) {
   normals: List<Int?> = [none, rng.below(1 + [200_000, 2_000_000][rng.below(2)])]
   for normal in normals {
     given = if normal is some(units) { "&normal={DegreeDays.units(units)}" } else { "" }
-    reply = period_of(date(first_day), date(first_day + size - 1), query + given)
+    reply = period(date(first_day), date(first_day + size - 1), query + given)
     days = List.filled_by(size, at => first_day + at)
     expect_fields(reply, archive.report(days, to, normal, limit))
   }
@@ -1453,13 +1446,13 @@ test "a period agrees with a plain model, as runs, observations and the region c
 
 fn set_clock(to: Moment) { move_clock(to - Moment.from_ms(checkpoint().at)) }
 
-fn moment(text: Str) -> Moment { time.parse(text) else panic("that's a time") }
+fn midnight_on(day: Int) -> Moment { time.parse(issued_on(day)) else panic("that's a time") }
 
-// Starts at noon on January 9, with just the region.
+fn define_north() { define("north", 18, [("oslo", 3), ("bergen", 1)]) }
+
 fn with_north(scenario: fn()) {
   with_server(() => {
-    set_clock(moment(issued_on(9, 12)))
-    expect feed().put("/regions/north", north).status() == 201
+    define_north()
     scenario()
   })
 }
@@ -1651,13 +1644,13 @@ fn post_runs_around_an_outage() {
 test "the default change passes over a run that was abandoned" {
   with_north(() => {
     post_runs_around_an_outage()
-    reply = change_in_north()
+    reply = change()
     expect reply.text_at("from.issued") == issued_on(1) and reply.json_at("provisional") == "true"
     expect reply.json_at("totals")
       == `{"before":20.0000,"after":64.0000,"change":44.0000,"parts":{"revised":12.0000,"newly_covered":32.0000,"observed":0.0000}}`
     expect column(reply, "left_out", "reason") == "awaiting_observations awaiting_observations"
 
-    named = change_in_north("&from={issued_on(2)}")
+    named = change("&from={issued_on(2)}")
     expect named.json_at("totals.change") == "0.0000" and named.json_at("days") == "[]"
   })
 }
@@ -1665,18 +1658,18 @@ test "the default change passes over a run that was abandoned" {
 test "the default change is from the region's last complete run, or else from the run before" {
   with_north(() => {
     post_runs_around_an_outage()
-    original = change_in_north().body
+    original = change().body
     for day in 2..=5 { post_members(issued_on(2), "oslo", date(day), [5]) }
-    expect change_in_north().body == original
+    expect change().body == original
 
     define("east", 18, [("oslo", 3)])
     expect report_on("east", "change").text_at("from.issued") == issued_on(2)
     expect before_and_after("east") == "39.0000 64.0000"
 
     expect delete(issued_on(1)).status() == 204
-    expect change_in_north().text_at("from.issued") == issued_on(2)
+    expect change().text_at("from.issued") == issued_on(2)
     expect before_and_after("north") == "39.0000 48.0000"
-    expect column(change_in_north(), "days", "population") == "3 3 3"
+    expect column(change(), "days", "population") == "3 3 3"
   })
 }
 
@@ -1688,10 +1681,10 @@ test "the default change is from the run that a plain model picks" (seed: u64) {
       write_at_random(edit archive, edit rng)
       to = rng.choice(archive.runs) else continue
       query = if archive.runs.last() == some(to) { "" } else { "&to={to.name()}" }
-      reply = change_in_north(query)
+      reply = change(query)
       if archive.default_from(to) is some(from) {
         expect reply.text_at("from.issued") == from.name()
-        expect reply.body == change_in_north("&from={from.name()}&to={to.name()}").body
+        expect reply.body == change("&from={from.name()}&to={to.name()}").body
       } else {
         expect reply.status() == 404
       }
@@ -1710,9 +1703,9 @@ test "a parameter that a route doesn't take is refused by name, and nothing is r
     post_runs_around_an_outage()
     first = "2027-01-01T00:00:00Z"
     expect refuses_parameter(demand("&to={first}"), "to")
-    expect refuses_parameter(period("&run={first}"), "run")
-    expect refuses_parameter(period("&normals=12.5"), "normals")
-    expect refuses_parameter(change_in_north("&normal="), "normal")
+    expect refuses_parameter(period(date(1), date(5), "&run={first}"), "run")
+    expect refuses_parameter(period(date(1), date(5), "&normals=12.5"), "normals")
+    expect refuses_parameter(change("&normal="), "normal")
     expect refuses_parameter(analyst().get("/models/gefs/runs?limt=1"), "limt")
     expect refuses_parameter(feed().delete("{run_path(issued_on(1))}?dry_run=1"), "dry_run")
     expect runs_listed() == 3
@@ -1735,7 +1728,7 @@ table documented_parameters(method: Str, pattern: Str) -> List<Text> {
 
 // A body with which the route would change what's stored.
 table effective_body(method: Str, pattern: Str) -> Text {
-  "PUT"  | "/regions/:name"              => north.replace("18.00", "12")
+  "PUT"  | "/regions/:name"              => region_body(12, [("oslo", 3), ("bergen", 1)])
   "PUT"  | "/models/:model/runs/:issued" => run_body(date(4), date(4), 1)
   "POST" | "/observations"               => observed_body([observation("oslo", date(1), 5)])
   "POST" | _                             => forecast_body(readings_in_both(date(3), -20))
@@ -1800,26 +1793,28 @@ fn is_old_observation(reply: Reply) -> Bool { is_refused(reply, 409, "old_observ
 
 test "an observation with last year's date overwrites an old one only if the feed says so" {
   with_north(() => {
+    set_clock(midnight_on(9) + 12h)
     (issued, old_day) = ("2026-01-06T00:00:00Z", "2026-01-05")
     expect declare(issued, "2026-01-06", "2026-01-06").status() == 201
     expect post(issued, readings_in_both("2026-01-06", 8)).status() == 200
     expect observe(observations_in_both(old_day, 8)).status() == 200
-    settled = period_of(old_day, old_day)
+    settled = period(old_day, old_day)
     expect settled.json_at("settled") == "true" and settled.json_at("total") == "10.0000"
 
     piece = observations_in_both(old_day, -2) + observations_in_both(date(5), -2)
     refusal = observe(piece)
-    expect is_old_observation(refusal) and period_of(old_day, old_day).body == settled.body
+    expect is_old_observation(refusal) and period(old_day, old_day).body == settled.body
     expect refusal.text_at("message").contains("oslo on 2026-01-05")
 
     expect observe(piece, correct_old: true).body == `{"added":2,"corrected":2,"unchanged":0}`
-    expect period_of(old_day, old_day).json_at("total") == "20.0000"
+    expect period(old_day, old_day).json_at("total") == "20.0000"
     expect observe(piece).body == `{"added":0,"corrected":0,"unchanged":4}`
   })
 }
 
 test "a day is old after 300 days, and just the value that a piece leaves there counts" {
   with_north(() => {
+    set_clock(midnight_on(9) + 12h)
     (old_day, recent_day) = ("2026-03-14", "2026-03-15")
     (stored, changed) = (observation("oslo", old_day, 8), observation("oslo", old_day, 2))
     expect observe([stored, observation("oslo", recent_day, 8)]).status() == 200
@@ -1880,6 +1875,7 @@ test "an old day's observation changes only when the feed asks, as the days go b
 
 test "of feeds that give an old day different values at once, just the first is accepted" {
   with_north(() => {
+    set_clock(midnight_on(9) + 12h)
     pieces = [2, 5, 8].map(it => [observation("oslo", "2026-01-05", Celsius.units(it * 100))])
     replies = simulate(only: [], () => tasks.map_index(3, at => observe(pieces[at])))
     expect replies.count(reply => is_old_observation(reply)) == 2
@@ -1890,18 +1886,18 @@ test "of feeds that give an old day different values at once, just the first is 
 
 test "a period isn't settled until its last day is over" {
   with_north(() => {
+    set_clock(midnight_on(9) + 12h)
     expect observe(observations_in_both(date(8), 8) + observations_in_both(date(9), 8)).status()
       == 200
     post_whole_run(issued_on(10), 10, 10, 8)
-    expect period_of(date(8), date(8)).json_at("settled") == "true"
-    early = period_of(date(8), date(9))
+    expect period(date(8), date(8)).json_at("settled") == "true"
+    early = period(date(8), date(9))
     expect early.json_at("total") == "20.0000" and early.json_at("settled") == "false"
 
-    set_clock(moment(issued_on(10)) - 1s)
-    expect period_of(date(8), date(9)).body == early.body
-    set_clock(moment(issued_on(10)))
-    expect period_of(date(8), date(9)).body
-      == early.body.replace(`"settled":false`, `"settled":true`)
+    set_clock(midnight_on(10) - 1s)
+    expect period(date(8), date(9)).body == early.body
+    set_clock(midnight_on(10))
+    expect period(date(8), date(9)).body == early.body.replace(`"settled":false`, `"settled":true`)
   })
 }
 
@@ -1911,7 +1907,7 @@ test "a period agrees with a plain model while its days go by, and feeds are ear
     redefine_at_random(edit archive, edit rng)
     for today in 1..=5 {
       archive.today = today
-      set_clock(moment(issued_on(today)) + [0s, 12h, 24h - 1m][rng.below(3)])
+      set_clock(midnight_on(today) + [0s, 12h, 24h - 1m][rng.below(3)])
       for city in model_cities {
         if rng.below(8) == 0 { continue }
         expect observe([observation(city, date(today), 8)]).status() == 200
@@ -1926,7 +1922,7 @@ test "a period agrees with a plain model while its days go by, and feeds are ear
       post_at_random(edit archive, run, edit rng)
       for last_day in max(today - 1, 1)..=day {
         first_day = 1 + rng.below(last_day)
-        reply = period_of(date(first_day), date(last_day))
+        reply = period(date(first_day), date(last_day))
         days = List.filled_by(last_day - first_day + 1, at => first_day + at)
         expect_fields(reply, archive.report(days, run, none, 10))
       }
