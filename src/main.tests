@@ -8,9 +8,10 @@ import server/scenarios {
   power_loss, served_routes, set_disk_fault, start, stored_rows, wait,
 }
 import ./before_the_limit
+import ./change_model
 import ./degree_days { DegreeDays }
-import ./period_model { Archive, Issue }
-import ./plain_model { Area, Shape, World }
+import ./period_model
+import ./posted { Posted, Region, Run }
 import ./region { Celsius }
 
 with scenarios
@@ -523,25 +524,25 @@ fn is_within_rounding(amount: DegreeDays, exact: F64) -> Bool {
   (F64(amount) - exact).abs() <= 0.000100001
 }
 
-fn expect_progress_as_in(world: World, run: Shape, reply: Reply, path: Str) {
-  progress = world.progress(run)
-  expect reply.text_at("{path}.issued") == run.issued
-  expect reply.json_at("{path}.complete") == "{world.is_complete(run)}"
+fn expect_progress_as_in(posted: Posted, run: Run, reply: Reply, path: Str) {
+  progress = change_model.progress_of(posted, run)
+  expect reply.text_at("{path}.issued") == run.issued()
+  expect reply.json_at("{path}.complete") == "{posted.is_complete(run)}"
   expect reply.int_at("{path}.received") == progress.received
   expect reply.int_at("{path}.expected") == progress.expected
   expect reply.json_at("{path}.incomplete_cities") == json.encode(progress.incomplete_cities)
 }
 
-fn expect_demand_as_in(world: World, region: Str, run: Shape) {
-  reply = report_on(region, "demand", "&run={run.issued}")
-  expect_progress_as_in(world, run, reply, "run")
-  expect reply.int_at("population") == world.population()
+fn expect_demand_as_in(posted: Posted, region: Str, run: Run) {
+  reply = report_on(region, "demand", "&run={run.issued()}")
+  expect_progress_as_in(posted, run, reply, "run")
+  expect reply.int_at("population") == posted.region.population()
   expect reply.int_at("days.size") == run.last_day - run.first_day + 1
   var total: DegreeDays = 0
   for day in run.first_day..=run.last_day {
     path = "days.{day - run.first_day}"
     expect reply.text_at("{path}.day") == date(day)
-    if world.demand(run, day) is some((population, exact)) {
+    if change_model.demand(posted, run, day) is some((population, exact)) {
       amount = amount_at(reply, "{path}.degree_days")
       expect reply.int_at("{path}.population") == population and is_within_rounding(amount, exact)
       total += amount
@@ -551,24 +552,24 @@ fn expect_demand_as_in(world: World, region: Str, run: Shape) {
     }
   }
 
-  expect reply.json_at("total") == if world.is_complete(run) { "{total}" } else { "null" }
+  expect reply.json_at("total") == if posted.is_complete(run) { "{total}" } else { "null" }
 }
 
-fn expect_change_as_in(world: World, region: Str) {
+fn expect_change_as_in(posted: Posted, region: Str, earlier: Run, later: Run) {
   reply = report_on(region, "change")
-  expect_progress_as_in(world, world.earlier, reply, "from")
-  expect_progress_as_in(world, world.later, reply, "to")
-  expect reply.json_at("provisional") == "{world.is_provisional()}"
-  expect reply.int_at("population") == world.population()
+  expect_progress_as_in(posted, earlier, reply, "from")
+  expect_progress_as_in(posted, later, reply, "to")
+  expect reply.json_at("provisional") == "{change_model.is_provisional(posted, earlier, later)}"
+  expect reply.int_at("population") == posted.region.population()
 
-  left_out = world.left_out()
+  left_out = change_model.left_out(posted, earlier, later)
   expect reply.int_at("left_out.size") == left_out.size
   for at, (day, reason) in left_out {
     expect reply.text_at("left_out.{at}.day") == date(day)
     expect reply.text_at("left_out.{at}.reason") == reason
   }
 
-  days = world.compared_days()
+  days = change_model.compared_days(posted, earlier, later)
   expect reply.int_at("days.size") == days.size
   var before: DegreeDays = 0, after: DegreeDays = 0, parts = Map<Text, DegreeDays>()
   for at, day in days {
@@ -593,17 +594,17 @@ fn expect_change_as_in(world: World, region: Str) {
 const model_cities: List<Text> = ["oslo", "bergen", "rome"]
 
 type Delivery =
-  | forecast(run: Text, city: Text, day: Int, member: Int)
+  | forecast(issued: Text, city: Text, day: Int, member: Int)
   | observation(city: Text, day: Int)
 
 // Everything that the feeds will send, in any order. A region may not have all of the cities.
-fn shuffled_deliveries(world: World, edit rng: random.Rng) -> List<Delivery> {
+fn shuffled_deliveries(earlier: Run, later: Run, edit rng: random.Rng) -> List<Delivery> {
   var deliveries = List<Delivery>()
   for city in model_cities {
     for day in 1..=4 { deliveries.push(:observation(city, day)) }
-    for run in [world.earlier, world.later] {
+    for run in [earlier, later] {
       for day in run.first_day..=run.last_day {
-        for member in 0..run.members { deliveries.push(:forecast(run.issued, city, day, member)) }
+        for member in 0..run.members { deliveries.push(:forecast(run.issued(), city, day, member)) }
       }
     }
   }
@@ -615,7 +616,7 @@ fn shuffled_deliveries(world: World, edit rng: random.Rng) -> List<Delivery> {
   // A feed may lag behind the others, so that a whole run waits for the next, or for observations.
   lags = List.filled_by(3, _ => rng.below(2))
   deliveries.sort_by(delivery => match delivery {
-    :forecast(run, _, _, _) => if run == world.earlier.issued { lags[0] } else { lags[1] }
+    :forecast(issued, _, _, _) => if issued == earlier.issued() { lags[0] } else { lags[1] }
     :observation(_, _) => lags[2]
   })
 
@@ -623,10 +624,11 @@ fn shuffled_deliveries(world: World, edit rng: random.Rng) -> List<Delivery> {
 }
 
 // A run begins on the day of its issue or the next, so a later run may begin before an earlier one.
-fn shape_issued(day: Int, hour: Int, edit rng: random.Rng) -> Shape {
+fn any_run_issued(day: Int, hour: Int, edit rng: random.Rng) -> Run {
   first_day = day + rng.below(2)
-  Shape {
-    issued: issued_on(day, hour),
+  Run {
+    issue_day: day,
+    issue_hour: hour,
     first_day,
     last_day: first_day + rng.below(4),
     members: 1 + rng.below(3),
@@ -636,7 +638,7 @@ fn shape_issued(day: Int, hour: Int, edit rng: random.Rng) -> Shape {
 fn any_celsius(edit rng: random.Rng) -> Celsius { Celsius.units(rng.below(4000) - 1000) }
 
 // Gives the region any base, and some of the cities, which may differ hugely in size.
-fn define_at_random(region: Str, edit rng: random.Rng) -> Area {
+fn define_at_random(region: Str, edit rng: random.Rng) -> Region {
   var names = copy model_cities, cities = List<(Text, Int)>()
   rng.shuffle(edit names)
   for name in names[..1 + rng.below(names.size)] {
@@ -646,52 +648,46 @@ fn define_at_random(region: Str, edit rng: random.Rng) -> Area {
 
   base = any_celsius(edit rng)
   define(region, base, cities)
-  Area { base: F64(base), populations: Map.of_pairs(cities) }
+  Region { base: base.units, populations: Map.of_pairs(cities) }
 }
 
 test "the server agrees with a plain model, in whatever order the pieces come" (seed: u64) {
-  var rng = random.new(seed)
-  var world = World {
-    earlier: shape_issued(1, 0, edit rng),
-    later: shape_issued(1 + rng.below(3), 6 * (1 + rng.below(3)), edit rng),
-  }
-
+  var rng = random.new(seed), posted = Posted {}
+  earlier = any_run_issued(1, 0, edit rng)
+  later = any_run_issued(1 + rng.below(3), 6 * (1 + rng.below(3)), edit rng)
   with_server(() => {
-    regions = ["north", "south"]
-    var areas = Map<Text, Area>()
-    for region in regions { areas[region] = define_at_random(region, edit rng) }
-    for run in [world.earlier, world.later] {
-      expect declare(run.issued, date(run.first_day), date(run.last_day), run.members).status()
-        == 201
-    }
+    names = ["north", "south"]
+    var regions = Map<Text, Region>()
+    for name in names { regions[name] = define_at_random(name, edit rng) }
+    for run in [earlier, later] { add_run(edit posted, run) }
 
-    for piece in shuffled_deliveries(world, edit rng).chunks(7) {
+    for piece in shuffled_deliveries(earlier, later, edit rng).chunks(7) {
       var readings = Map<Text, List<Text>>(), observations = List<Text>()
       for delivery in piece {
         celsius = any_celsius(edit rng)
         match delivery {
-          :forecast(run, city, day, member) => {
-            readings.get_or_insert(run, []).push(reading(city, date(day), member, celsius))
-            world.cells[(run, city, day, member)] = F64(celsius)
+          :forecast(issued, city, day, member) => {
+            readings.get_or_insert(issued, []).push(reading(city, date(day), member, celsius))
+            posted.cells[(issued, city, day, member)] = celsius.units
           }
           :observation(city, day) => {
             observations.push(observation(city, date(day), celsius))
-            world.observed[(city, day)] = F64(celsius)
+            posted.observed[(city, day)] = celsius.units
           }
         }
       }
 
-      for run, of_run in readings { expect post(run, of_run).status() == 200 }
+      for issued, of_run in readings { expect post(issued, of_run).status() == 200 }
       expect observe(observations).status() == 200
       if rng.below(4) == 0 {
-        region = regions[rng.below(2)]
-        areas[region] = define_at_random(region, edit rng)
+        name = names[rng.below(2)]
+        regions[name] = define_at_random(name, edit rng)
       }
 
-      for region, area in areas {
-        world.area = area
-        expect_change_as_in(world, region)
-        for run in [world.earlier, world.later] { expect_demand_as_in(world, region, run) }
+      for name, region in regions {
+        posted.region = region
+        expect_change_as_in(posted, name, earlier, later)
+        for run in posted.runs { expect_demand_as_in(posted, name, run) }
       }
     }
   })
@@ -1348,7 +1344,7 @@ test "an analyst who follows a period while feeds write sees it as it was at one
 }
 
 // Posts most of what a run has, or more often all of it. What's posted again is a correction.
-fn post_at_random(edit archive: Archive, run: Issue, edit rng: random.Rng) {
+fn post_at_random(edit posted: Posted, run: Run, edit rng: random.Rng) {
   has_gaps = rng.below(3) == 0
   var readings = List<Text>()
   for city in model_cities {
@@ -1357,48 +1353,45 @@ fn post_at_random(edit archive: Archive, run: Issue, edit rng: random.Rng) {
         if has_gaps and rng.below(3) == 0 { continue }
         celsius = any_celsius(edit rng)
         readings.push(reading(city, date(day), member, celsius))
-        archive.cells[(run.name(), city, day, member)] = celsius.units
+        posted.cells[(run.issued(), city, day, member)] = celsius.units
       }
     }
   }
 
-  expect post(run.name(), readings).status() == 200
+  expect post(run.issued(), readings).status() == 200
 }
 
 // A run may be issued before others that are stored, or take the place of one.
-fn issue_at_random(edit archive: Archive, edit rng: random.Rng) {
+fn issue_at_random(edit posted: Posted, edit rng: random.Rng) {
   day = 2 + rng.below(6)
   first_day = day + rng.below(3)
   (last_day, members) = (first_day + rng.below(5), 1 + rng.below(3))
-  run = Issue { day, hour: 23 * rng.below(2), first_day, last_day, members }
-  if archive.runs.any(it => it.name() == run.name()) { remove_run(edit archive, run.name()) }
-  expect declare(run.name(), date(first_day), date(last_day), members).status() == 201
-  archive.runs.push(run)
-  archive.runs.sort_by(it => (it.day, it.hour))
-  post_at_random(edit archive, run, edit rng)
+  run = Run { issue_day: day, issue_hour: 23 * rng.below(2), first_day, last_day, members }
+  if posted.runs.any(it => it.issued() == run.issued()) { remove_run(edit posted, run.issued()) }
+  add_run(edit posted, run)
+  post_at_random(edit posted, run, edit rng)
 }
 
-fn remove_run(edit archive: Archive, name: Text) {
-  expect delete(name).status() == 204
-  archive.runs.retain(it => it.name() != name)
-  archive.cells.retain((cell, _) => cell.0 != name)
+// These two change the server and `posted` alike.
+fn add_run(edit posted: Posted, run: Run) {
+  expect declare(run.issued(), date(run.first_day), date(run.last_day), run.members).status() == 201
+  posted.add_run(run)
 }
 
-fn observe_at_random(edit archive: Archive, edit rng: random.Rng) {
+fn remove_run(edit posted: Posted, issued: Str) {
+  expect delete(issued).status() == 204
+  posted.remove_run(issued)
+}
+
+fn observe_at_random(edit posted: Posted, edit rng: random.Rng) {
   var observations = List<Text>()
   for _ in 0..8 {
     (city, day, celsius) = (model_cities[rng.below(3)], 1 + rng.below(7), any_celsius(edit rng))
     observations.push(observation(city, date(day), celsius))
-    archive.observed[(city, day)] = celsius.units
+    posted.observed[(city, day)] = celsius.units
   }
 
   expect observe(observations).status() == 200
-}
-
-fn redefine_at_random(edit archive: Archive, edit rng: random.Rng) {
-  area = define_at_random("north", edit rng)
-  archive.base = (area.base * 100.0).round().to_int() else panic("a base is in range")
-  archive.populations = area.populations
 }
 
 fn expect_fields(reply: Reply, fields: List<(Text, Text)>?) {
@@ -1406,12 +1399,15 @@ fn expect_fields(reply: Reply, fields: List<(Text, Text)>?) {
   for (path, value) in fields else [] { expect reply.json_at(path) == value }
 }
 
-fn expect_period_as_in(archive: Archive, edit rng: random.Rng) {
-  latest = archive.runs.last() else return
+// A scene begins on March 1, which is this day if January's numbers go on.
+const scene_day = 60
+
+fn expect_period_as_in(posted: Posted, edit rng: random.Rng) {
+  latest = posted.runs.last() else return
   is_named = rng.below(2) == 0
-  to = if is_named { archive.runs[rng.below(archive.runs.size)] } else { latest }
+  to = if is_named { posted.runs[rng.below(posted.runs.size)] } else { latest }
   (first_day, size, limit) = (1 + rng.below(6), 1 + rng.below(10), 1 + rng.below(4))
-  query = "&limit={limit}" + if is_named { "&to={to.name()}" } else { "" }
+  query = "&limit={limit}" + if is_named { "&to={to.issued()}" } else { "" }
 
   // A small normal lies among the figures, and a large one above them.
   normals: List<Int?> = [none, rng.below(1 + [200_000, 2_000_000][rng.below(2)])]
@@ -1419,27 +1415,27 @@ fn expect_period_as_in(archive: Archive, edit rng: random.Rng) {
     given = if normal is some(units) { "&normal={DegreeDays.units(units)}" } else { "" }
     reply = period(date(first_day), date(first_day + size - 1), query + given)
     days = List.filled_by(size, at => first_day + at)
-    expect_fields(reply, archive.report(days, to, normal, limit))
+    expect_fields(reply, period_model.report(posted, days, to, normal, limit, today: scene_day))
   }
 }
 
-fn write_at_random(edit archive: Archive, edit rng: random.Rng) {
-  match (rng.below(10), rng.choice(archive.runs)) {
-    (0, _) => redefine_at_random(edit archive, edit rng)
-    (1 | 2, _) => observe_at_random(edit archive, edit rng)
-    (3, some(run)) => post_at_random(edit archive, run, edit rng)
-    (4, some(run)) => remove_run(edit archive, run.name())
-    else => issue_at_random(edit archive, edit rng)
+fn write_at_random(edit posted: Posted, edit rng: random.Rng) {
+  match (rng.below(10), rng.choice(posted.runs)) {
+    (0, _) => posted.region = define_at_random("north", edit rng)
+    (1 | 2, _) => observe_at_random(edit posted, edit rng)
+    (3, some(run)) => post_at_random(edit posted, run, edit rng)
+    (4, some(run)) => remove_run(edit posted, run.issued())
+    else => issue_at_random(edit posted, edit rng)
   }
 }
 
 test "a period agrees with a plain model, as runs, observations and the region change" (seed: u64) {
-  var rng = random.new(seed), archive = Archive {}
+  var rng = random.new(seed), posted = Posted {}
   with_server(() => {
-    redefine_at_random(edit archive, edit rng)
+    posted.region = define_at_random("north", edit rng)
     for _ in 0..16 {
-      write_at_random(edit archive, edit rng)
-      expect_period_as_in(archive, edit rng)
+      write_at_random(edit posted, edit rng)
+      expect_period_as_in(posted, edit rng)
     }
   })
 }
@@ -1492,7 +1488,7 @@ test "a deleted run is declared again under its key, and a repeated deletion lea
   })
 }
 
-type Write = declaration(Shape) | piece(day: Int, cities: List<Text>, celsius: Celsius) | deletion
+type Write = declaration(Run) | piece(day: Int, cities: List<Text>, celsius: Celsius) | deletion
 
 // There are few of these, so that one often comes again.
 fn any_write(edit rng: random.Rng) -> Write {
@@ -1500,7 +1496,7 @@ fn any_write(edit rng: random.Rng) -> Write {
   cities: List<Text> = ["oslo", "bergen"]
   match rng.below(7) {
     0 => :deletion
-    1 | 2 => :declaration(Shape { issued: issued_on(1), first_day: 1, last_day: day, members: 1 })
+    1 | 2 => :declaration(Run { issue_day: 1, first_day: 1, last_day: day, members: 1 })
     else => :piece(day, cities[rng.below(2)..], if rng.below(2) == 0 { 2 } else { 8 })
   }
 }
@@ -1515,44 +1511,43 @@ fn Write.send(self, client: TestClient) -> Reply {
   }
 }
 
-// What the server should have of one run.
-data Held { run: Shape? = none, cells: Map<(Text, Text, Int, Int), F64> = Map() }
-
-fn Held.may_skip(self, write: Write) -> Bool {
+// In these two, there's at most one run, which is the one that every write is for.
+fn Posted.may_skip(self, write: Write) -> Bool {
   match write {
-    :declaration(run) => @run == some(run)
+    :declaration(run) => @runs.has(run)
     :piece(day, cities, _) => cities.all(city => @cells.has((issued_on(1), city, day, 0)))
     :deletion => true
   }
 }
 
 // Makes a write that has no key, and returns its status.
-fn Held.make(edit self, write: Write) -> Int {
+fn Posted.make(edit self, write: Write) -> Int {
   match write {
     :declaration(run) => {
-      if @run is some(stored) {
+      if @runs.first() is some(stored) {
         return if stored == run { 200 } else { 409 }
       }
 
-      @run = run
+      @add_run(run)
       201
     }
     :piece(day, cities, celsius) => {
-      run = @run else return 404
+      run = @runs.first() else return 404
       if day > run.last_day { return 400 }
-      for city in cities { @cells[(issued_on(1), city, day, 0)] = F64(celsius) }
+      for city in cities { @cells[(issued_on(1), city, day, 0)] = celsius.units }
       200
     }
     :deletion => {
-      @cells.clear()
-      if @run.take() is none { 404 } else { 204 }
+      run = @runs.first() else return 404
+      @remove_run(run.issued())
+      204
     }
   }
 }
 
 test "whatever a feed repeats, deletes or corrects, the run holds what it was told" (seed: u64) {
-  var rng = random.new(seed), held = Held {}, writes = List<Write>(), first = Map<Int, Reply>()
-  area = Area { base: 18.0, populations: Map.of_pairs([("oslo", 3), ("bergen", 1)]) }
+  var rng = random.new(seed), posted = Posted {}, writes = List<Write>(), first = Map<Int, Reply>()
+  posted.region = Region { base: 1800, populations: Map.of_pairs([("oslo", 3), ("bergen", 1)]) }
   with_north(() => {
     for _ in 0..40 {
       write = any_write(edit rng)
@@ -1560,18 +1555,17 @@ test "whatever a feed repeats, deletes or corrects, the run holds what it was to
       key = writes.find(write) else panic("it's in the list")
       has_key = rng.below(if write is :deletion { 2 } else { 4 }) > 0
       reply = write.send(if has_key { under_key("key-{key}") } else { feed() })
-      is_skipped = has_key and first.has(key) and held.may_skip(write)
+      is_skipped = has_key and first.has(key) and posted.may_skip(write)
       expect reply.contains("x-already-done") == is_skipped
       if is_skipped {
         expect first.get(key) is some(it) and (it.status(), it.body) == (reply.status(), reply.body)
       } else {
-        expect reply.status() == held.make(write)
+        expect reply.status() == posted.make(write)
         if has_key and reply.status() < 400 and not first.has(key) { first[key] = reply }
       }
 
-      if held.run is some(run) {
-        world = World { area, earlier: run, later: run, cells: held.cells }
-        expect_demand_as_in(world, "north", run)
+      if posted.runs.first() is some(run) {
+        expect_demand_as_in(posted, "north", run)
       } else {
         expect runs_listed() == 0
       }
@@ -1674,17 +1668,17 @@ test "the default change is from the region's last complete run, or else from th
 }
 
 test "the default change is from the run that a plain model picks" (seed: u64) {
-  var rng = random.new(seed), archive = Archive {}
+  var rng = random.new(seed), posted = Posted {}
   with_server(() => {
-    redefine_at_random(edit archive, edit rng)
+    posted.region = define_at_random("north", edit rng)
     for _ in 0..16 {
-      write_at_random(edit archive, edit rng)
-      to = rng.choice(archive.runs) else continue
-      query = if archive.runs.last() == some(to) { "" } else { "&to={to.name()}" }
+      write_at_random(edit posted, edit rng)
+      to = rng.choice(posted.runs) else continue
+      query = if posted.runs.last() == some(to) { "" } else { "&to={to.issued()}" }
       reply = change(query)
-      if archive.default_from(to) is some(from) {
-        expect reply.text_at("from.issued") == from.name()
-        expect reply.body == change("&from={from.name()}&to={to.name()}").body
+      if change_model.default_from(posted, to) is some(from) {
+        expect reply.text_at("from.issued") == from.issued()
+        expect reply.body == change("&from={from.issued()}&to={to.issued()}").body
       } else {
         expect reply.status() == 404
       }
@@ -1902,29 +1896,27 @@ test "a period isn't settled until its last day is over" {
 }
 
 test "a period agrees with a plain model while its days go by, and feeds are early" (seed: u64) {
-  var rng = random.new(seed), archive = Archive {}
+  var rng = random.new(seed), posted = Posted {}
   with_server(() => {
-    redefine_at_random(edit archive, edit rng)
+    posted.region = define_at_random("north", edit rng)
     for today in 1..=5 {
-      archive.today = today
       set_clock(midnight_on(today) + [0s, 12h, 24h - 1m][rng.below(3)])
       for city in model_cities {
         if rng.below(8) == 0 { continue }
         expect observe([observation(city, date(today), 8)]).status() == 200
-        archive.observed[(city, today)] = 800
+        posted.observed[(city, today)] = 800
       }
 
       // Tomorrow's run comes as early as it may.
       day = today + 1
-      run = Issue { day, hour: 0, first_day: day, last_day: day, members: 1 }
-      expect declare(issued_on(day), date(day), date(day)).status() == 201
-      archive.runs.push(run)
-      post_at_random(edit archive, run, edit rng)
+      run = Run { issue_day: day, first_day: day, last_day: day, members: 1 }
+      add_run(edit posted, run)
+      post_at_random(edit posted, run, edit rng)
       for last_day in max(today - 1, 1)..=day {
         first_day = 1 + rng.below(last_day)
         reply = period(date(first_day), date(last_day))
         days = List.filled_by(last_day - first_day + 1, at => first_day + at)
-        expect_fields(reply, archive.report(days, run, none, 10))
+        expect_fields(reply, period_model.report(posted, days, run, none, 10, today))
       }
     }
   })
