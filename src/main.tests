@@ -4,15 +4,25 @@ import random
 import tasks
 import time { Date }
 import server/scenarios {
-  Reply, TestClient, anonymous, as_user, becomes_true, checkpoint, consistently, kill, move_clock,
-  power_loss, served_routes, set_disk_fault, start, stored_rows, wait,
+  Reply, TestClient, anonymous, becomes_true, consistently, power_loss, served_routes,
+  set_disk_fault, start, stored_rows, wait,
 }
 import ./before_the_limit
-import ./change_model
 import ./degree_days { DegreeDays }
-import ./period_model
-import ./posted { Posted, Region, Run }
+import ./plain/change_model
+import ./plain/period_model
+import ./plain/posted { Posted, Region, Run }
 import ./region { Celsius }
+import ./scenes/api {
+  analyst, before_and_after, change, column, date, declare, define, delete, demand, feed,
+  forecast_body, is_refused, issued_on, observation, observations_in_both, observe, observed_body,
+  period, post, post_members, reading, readings_in_both, refuses_parameter, region_body, report_on,
+  run_body, run_path, runs_listed, signed_in, step_at,
+}
+import ./scenes/setups {
+  define_north, midnight_on, north, post_a_large_run, post_a_revision, post_runs_around_an_outage,
+  post_whole_run, restart, set_clock, with_north,
+}
 
 with scenarios
 
@@ -21,22 +31,7 @@ const tokens: List<Text> = [
   "READER_TOKENS=analyst:analyst-token-0123456789",
 ]
 
-fn with_server(scenario: fn()) { scenarios.run(main, settings: tokens, scenario) }
-
-fn signed_in(name: Str) -> TestClient {
-  as_user(name).with_header("authorization", "Bearer {name}-token-0123456789")
-}
-
-fn feed() -> TestClient { signed_in("feed") }
-fn analyst() -> TestClient { signed_in("analyst") }
-
-fn restart() {
-  kill()
-  start([])
-}
-
-const north =
-  `{"base":18.00,"cities":[{"name":"oslo","population":3},{"name":"bergen","population":1}]}`
+pub fn with_server(scenario: fn()) { scenarios.run(main, settings: tokens, scenario) }
 
 test "a region survives a crash, and can be redefined" {
   with_server(() => {
@@ -73,35 +68,6 @@ test "reading takes a token, and writing takes a writer's" {
     expect anonymous().put("/regions/north", north).status() == 401
     expect analyst().put("/regions/north", north).status() == 403
   })
-}
-
-// Unless a test says otherwise, its runs are from one model, and its days are in January 2027. A
-// `day` that's a number is in that month, and `issued` is always a time.
-fn date(day: Int) -> Text { "2027-01-{day.zero_pad(2)}" }
-fn issued_on(day: Int, hour: Int = 0) -> Text { "{date(day)}T{hour.zero_pad(2)}:00:00.000Z" }
-fn run_path(issued: Str, model: Str = "gefs") -> Text { "/models/{model}/runs/{issued}" }
-
-fn run_body(first_day: Str, last_day: Str, members: Int) -> Text {
-  json.object()
-    .put("first_day", first_day)
-    .put("last_day", last_day)
-    .put("members", members)
-    .finish()
-}
-
-fn declare(
-  issued: Str,
-  first_day: Str,
-  last_day: Str,
-  members: Int = 1,
-  model: Str = "gefs",
-  by: TestClient = feed(),
-) -> Reply {
-  by.put(run_path(issued, model), run_body(first_day, last_day, members))
-}
-
-fn delete(issued: Str, model: Str = "gefs", by: TestClient = feed()) -> Reply {
-  by.delete(run_path(issued, model))
 }
 
 test "a run can be declared again, but only as it was" {
@@ -145,26 +111,6 @@ test "a model's runs are listed newest first, whichever came in first" {
     expect rest.int_at("runs.size") == 1 and rest.text_at("runs.0.issued") == issued_on(1)
     expect analyst().get("/models/gef/runs").int_at("runs.size") == 0
   })
-}
-
-fn reading(city: Str, day: Str, member: Int, celsius: Celsius) -> Text {
-  json.object()
-    .put("city", city)
-    .put("day", day)
-    .put("member", member)
-    .put("celsius", celsius)
-    .finish()
-}
-
-// Gives member 0 that temperature in Oslo and in Bergen.
-fn readings_in_both(day: Str, celsius: Celsius) -> List<Text> {
-  [reading("oslo", day, 0, celsius), reading("bergen", day, 0, celsius)]
-}
-
-fn forecast_body(readings: [Text]) -> Text { "\{\"temperatures\":[{readings.join(",")}]}" }
-
-fn post(issued: Str, readings: [Text], model: Str = "gefs", by: TestClient = feed()) -> Reply {
-  by.post("{run_path(issued, model)}/temperatures", forecast_body(readings))
 }
 
 test "a feed is told what was new, corrected or repeated" {
@@ -239,18 +185,6 @@ test "whatever fails, a piece is saved whole or not at all, and kept once it's a
   })
 }
 
-// Posts all of a city's members for a day.
-fn post_members(issued: Str, city: Str, day: Str, temperatures: [Celsius]) {
-  readings = List.filled_by(temperatures.size, at => reading(city, day, at, temperatures[at]))
-  expect post(issued, readings).status() == 200
-}
-
-fn report_on(region: Str, report: Str, query: Str = "") -> Reply {
-  analyst().get("/regions/{region}/{report}?model=gefs{query}")
-}
-
-fn demand(query: Str = "") -> Reply { report_on("north", "demand", query) }
-
 test "a run's demand fills in as it arrives, and has a total once the region's cities are in" {
   with_server(() => {
     expect demand().status() == 404
@@ -277,23 +211,6 @@ test "a run's demand fills in as it arrives, and has a total once the region's c
     expect demand("&run={issued_on(1)}").json_at("total") == "9.2500"
     expect demand("&run={issued_on(3)}").status() == 404
   })
-}
-
-fn observation(city: Str, day: Str, celsius: Celsius) -> Text {
-  json.object().put("city", city).put("day", day).put("celsius", celsius).finish()
-}
-
-fn observations_in_both(day: Str, celsius: Celsius) -> List<Text> {
-  [observation("oslo", day, celsius), observation("bergen", day, celsius)]
-}
-
-fn observed_body(observations: [Text], correct_old: Bool? = none) -> Text {
-  word = if correct_old is some(it) { ",\"correct_old\":{it}" } else { "" }
-  "\{\"observations\":[{observations.join(",")}]{word}}"
-}
-
-fn observe(observations: [Text], correct_old: Bool? = none, by: TestClient = feed()) -> Reply {
-  by.post("/observations", observed_body(observations, correct_old))
 }
 
 test "an observation can be corrected, but not made ahead of time" {
@@ -349,8 +266,6 @@ test "whatever fails, observations are saved whole or not at all, and kept once 
     expect was_saved or (left_nothing and first_try.end is not :status(200))
   })
 }
-
-fn change(query: Str = "") -> Reply { report_on("north", "change", query) }
 
 test "a change is explained at each stage of a new run's arrival" {
   with_north(() => {
@@ -448,31 +363,6 @@ test "runs that are issued on the same day are kept apart" {
     expect change().json_at("totals.parts")
       == `{"revised":3.0000,"newly_covered":11.0000,"observed":0.0000}`
   })
-}
-
-fn region_body(base: Celsius, cities: [(Text, Int)]) -> Text {
-  listed = cities.map(((name, people)) => "\{\"name\":\"{name}\",\"population\":{people}}")
-  "\{\"base\":{base},\"cities\":[{listed.join(",")}]}"
-}
-
-fn define(region: Str, base: Celsius, cities: [(Text, Int)]) {
-  expect feed().put("/regions/{region}", region_body(base, cities)).status() is 200 | 201
-}
-
-// Two runs of one member revise January 2. The later one has nothing for Turku.
-fn post_a_revision() {
-  for day in [1, 2] { _ = declare(issued_on(day), date(2), date(2)) }
-  _ = post(issued_on(1), [
-    reading("oslo", date(2), 0, 10),
-    reading("bergen", date(2), 0, 16),
-    reading("turku", date(2), 0, 0),
-  ])
-  _ = post(issued_on(2), [reading("oslo", date(2), 0, 6), reading("bergen", date(2), 0, 14)])
-}
-
-fn before_and_after(region: Str) -> Text {
-  reply = report_on(region, "change")
-  "{reply.json_at("totals.before")} {reply.json_at("totals.after")}"
 }
 
 test "redefining a region changes its reports on old runs, and nothing that was posted" {
@@ -780,14 +670,6 @@ test "a value at a limit is taken, and one just past it is refused" {
   })
 }
 
-// A run of one day, with enough cities that it takes three batches to remove.
-fn post_a_large_run() -> List<Text> {
-  piece = List.filled_by(401, at => reading("city-{at}", date(1), 0, 5))
-  expect declare(issued_on(1), date(1), date(1)).status() == 201
-  expect post(issued_on(1), piece).int_at("added") == 401
-  piece
-}
-
 test "a large run is gone at once, and can be declared again at once, with nothing in it" {
   with_server(() => {
     piece = post_a_large_run()
@@ -846,10 +728,6 @@ test "a removal that a crash cuts short is finished without another request" {
     expect becomes_true(1m, () => stored_rows("removals").is_empty())
     expect stored_rows("ensembles").is_empty()
   })
-}
-
-fn is_refused(reply: Reply, status: Int, code: Str) -> Bool {
-  reply.status() == status and reply.text_at("error") == code
 }
 
 fn is_too_far_ahead(reply: Reply) -> Bool { is_refused(reply, 400, "too_far_ahead") }
@@ -996,30 +874,6 @@ test "a mistyped run that races a removal and a good declaration is never the on
   })
 }
 
-fn period(first_day: Str, last_day: Str, query: Str = "") -> Reply {
-  report_on("north", "period", "&first_day={first_day}&last_day={last_day}{query}")
-}
-
-// Declares a run of one member, and gives both cities that temperature on all its days.
-fn post_whole_run(
-  issued: Str,
-  first_day: Int,
-  last_day: Int,
-  celsius: Celsius,
-  model: Str = "gefs",
-) {
-  expect declare(issued, date(first_day), date(last_day), model: model).status() == 201
-  for day in first_day..=last_day {
-    expect post(issued, readings_in_both(date(day), celsius), model).status() == 200
-  }
-}
-
-// One field of each item of a list in the reply, with no quotes.
-fn column(reply: Reply, list: Str, field: Str) -> Text {
-  values = List.filled_by(reply.int_at("{list}.size"), at => reply.json_at("{list}.{at}.{field}"))
-  values.join(" ").replace("\"", "")
-}
-
 test "a period's day has the latest complete forecast of it, until it's past and observed" {
   with_north(() => {
     (long, short) = (issued_on(1), issued_on(3))
@@ -1096,12 +950,6 @@ test "a period's parameters are checked, and then its region, model and run are 
     path = "/regions/north/period?model=gefs{first_five_days}"
     expect anonymous().get(path).status() == 401 and feed().get(path).status() == 200
   })
-}
-
-// A step's total before and after, and then its revised, newly covered and observed parts.
-fn step_at(reply: Reply, at: Int) -> Text {
-  fields = ["before", "after", "parts.revised", "parts.newly_covered", "parts.observed"]
-  fields.map(field => reply.json_at("steps.{at}.totals.{field}")).join(" ")
 }
 
 test "a period is followed through a short run, late observations, a slow run and a removal" {
@@ -1440,22 +1288,7 @@ test "a period agrees with a plain model, as runs, observations and the region c
   })
 }
 
-fn set_clock(to: Moment) { move_clock(to - Moment.from_ms(checkpoint().at)) }
-
-fn midnight_on(day: Int) -> Moment { time.parse(issued_on(day)) else panic("that's a time") }
-
-fn define_north() { define("north", 18, [("oslo", 3), ("bergen", 1)]) }
-
-fn with_north(scenario: fn()) {
-  with_server(() => {
-    define_north()
-    scenario()
-  })
-}
-
 fn under_key(key: Str) -> TestClient { feed().with_header("idempotency-key", key) }
-
-fn runs_listed() -> Int { analyst().get("/models/gefs/runs").int_at("runs.size") }
 
 test "a piece that's repeated under its key is stored if its run lacks it, and undoes no correction" {
   with_north(() => {
@@ -1628,13 +1461,6 @@ test "a repeat isn't skipped for temperatures that are waiting to be removed" {
   })
 }
 
-// January 2's run is declared and never posted.
-fn post_runs_around_an_outage() {
-  post_whole_run(issued_on(1), 1, 4, 8)
-  expect declare(issued_on(2), date(2), date(5)).status() == 201
-  post_whole_run(issued_on(3), 3, 6, 2)
-}
-
 test "the default change passes over a run that was abandoned" {
   with_north(() => {
     post_runs_around_an_outage()
@@ -1684,12 +1510,6 @@ test "the default change is from the run that a plain model picks" (seed: u64) {
       }
     }
   })
-}
-
-fn refuses_parameter(reply: Reply, name: Str) -> Bool {
-  reply.status() == 400
-    and reply.text_at("field") == name
-    and reply.text_at("message").contains(name)
 }
 
 test "a parameter that a route doesn't take is refused by name, and nothing is removed" {
