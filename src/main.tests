@@ -1,5 +1,4 @@
 // These tests run the real server on a simulated network, disk and clock.
-import json
 import random
 import tasks
 import time { Date }
@@ -8,7 +7,6 @@ import server/scenarios {
   set_disk_fault, start, stored_rows, wait,
 }
 import ./before_the_limit
-import ./degree_days { DegreeDays }
 import ./plain/change_model
 import ./plain/period_model
 import ./plain/posted { Posted, Region, Run }
@@ -18,6 +16,13 @@ import ./scenes/api {
   forecast_body, is_refused, issued_on, observation, observations_in_both, observe, observed_body,
   period, post, post_members, reading, readings_in_both, refuses_parameter, region_body, report_on,
   run_body, run_path, runs_listed, signed_in, step_at,
+}
+import ./scenes/model_checks {
+  expect_change_as_in, expect_demand_as_in, expect_fields, expect_period_as_in,
+}
+import ./scenes/random_feed {
+  add_run, any_celsius, any_run_issued, define_at_random, model_cities, post_at_random, remove_run,
+  shuffled_deliveries, write_at_random,
 }
 import ./scenes/setups {
   define_north, midnight_on, north, post_a_large_run, post_a_revision, post_runs_around_an_outage,
@@ -403,142 +408,6 @@ test "regions that share a city each give it their own base and population" {
     expect before_and_after("east") == "9.5000 8.5000"
     expect report_on("east", "demand").json_at("total") == "8.5000"
   })
-}
-
-fn amount_at(reply: Reply, path: Str) -> DegreeDays {
-  DegreeDays.read(reply.json_at(path)) else panic("an amount has four places")
-}
-
-// A city's mean and then the region's are each rounded by at most half a unit.
-fn is_within_rounding(amount: DegreeDays, exact: F64) -> Bool {
-  (F64(amount) - exact).abs() <= 0.000100001
-}
-
-fn expect_progress_as_in(posted: Posted, run: Run, reply: Reply, path: Str) {
-  progress = change_model.progress_of(posted, run)
-  expect reply.text_at("{path}.issued") == run.issued()
-  expect reply.json_at("{path}.complete") == "{posted.is_complete(run)}"
-  expect reply.int_at("{path}.received") == progress.received
-  expect reply.int_at("{path}.expected") == progress.expected
-  expect reply.json_at("{path}.incomplete_cities") == json.encode(progress.incomplete_cities)
-}
-
-fn expect_demand_as_in(posted: Posted, region: Str, run: Run) {
-  reply = report_on(region, "demand", "&run={run.issued()}")
-  expect_progress_as_in(posted, run, reply, "run")
-  expect reply.int_at("population") == posted.region.population()
-  expect reply.int_at("days.size") == run.last_day - run.first_day + 1
-  var total: DegreeDays = 0
-  for day in run.first_day..=run.last_day {
-    path = "days.{day - run.first_day}"
-    expect reply.text_at("{path}.day") == date(day)
-    if change_model.demand(posted, run, day) is some((population, exact)) {
-      amount = amount_at(reply, "{path}.degree_days")
-      expect reply.int_at("{path}.population") == population and is_within_rounding(amount, exact)
-      total += amount
-    } else {
-      expect reply.int_at("{path}.population") == 0
-      expect reply.json_at("{path}.degree_days") == "null"
-    }
-  }
-
-  expect reply.json_at("total") == if posted.is_complete(run) { "{total}" } else { "null" }
-}
-
-fn expect_change_as_in(posted: Posted, region: Str, earlier: Run, later: Run) {
-  reply = report_on(region, "change")
-  expect_progress_as_in(posted, earlier, reply, "from")
-  expect_progress_as_in(posted, later, reply, "to")
-  expect reply.json_at("provisional") == "{change_model.is_provisional(posted, earlier, later)}"
-  expect reply.int_at("population") == posted.region.population()
-
-  left_out = change_model.left_out(posted, earlier, later)
-  expect reply.int_at("left_out.size") == left_out.size
-  for at, (day, reason) in left_out {
-    expect reply.text_at("left_out.{at}.day") == date(day)
-    expect reply.text_at("left_out.{at}.reason") == reason
-  }
-
-  days = change_model.compared_days(posted, earlier, later)
-  expect reply.int_at("days.size") == days.size
-  var before: DegreeDays = 0, after: DegreeDays = 0, parts = Map<Text, DegreeDays>()
-  for at, day in days {
-    expect reply.text_at("days.{at}.day") == date(day.day)
-    expect reply.text_at("days.{at}.part") == day.part
-    expect reply.int_at("days.{at}.population") == day.population
-    (was, now) = (amount_at(reply, "days.{at}.before"), amount_at(reply, "days.{at}.after"))
-    expect is_within_rounding(was, day.before) and is_within_rounding(now, day.after)
-    expect amount_at(reply, "days.{at}.change") == now - was
-    before += was
-    after += now
-    parts.get_or_insert(day.part, 0) += now - was
-  }
-
-  expect amount_at(reply, "totals.before") == before and amount_at(reply, "totals.after") == after
-  expect amount_at(reply, "totals.change") == after - before
-  for part in ["revised", "newly_covered", "observed"] {
-    expect amount_at(reply, "totals.parts.{part}") == (parts.get(part) else 0)
-  }
-}
-
-const model_cities: List<Text> = ["oslo", "bergen", "rome"]
-
-type Delivery =
-  | forecast(issued: Text, city: Text, day: Int, member: Int)
-  | observation(city: Text, day: Int)
-
-// Everything that the feeds will send, in any order. A region may not have all of the cities.
-fn shuffled_deliveries(earlier: Run, later: Run, edit rng: random.Rng) -> List<Delivery> {
-  var deliveries = List<Delivery>()
-  for city in model_cities {
-    for day in 1..=4 { deliveries.push(:observation(city, day)) }
-    for run in [earlier, later] {
-      for day in run.first_day..=run.last_day {
-        for member in 0..run.members { deliveries.push(:forecast(run.issued(), city, day, member)) }
-      }
-    }
-  }
-
-  // Some come again, as corrections.
-  for _ in 0..5 { deliveries.push(deliveries[rng.below(deliveries.size)]) }
-  rng.shuffle(edit deliveries)
-
-  // A feed may lag behind the others, so that a whole run waits for the next, or for observations.
-  lags = List.filled_by(3, _ => rng.below(2))
-  deliveries.sort_by(delivery => match delivery {
-    :forecast(issued, _, _, _) => if issued == earlier.issued() { lags[0] } else { lags[1] }
-    :observation(_, _) => lags[2]
-  })
-
-  deliveries
-}
-
-// A run begins on the day of its issue or the next, so a later run may begin before an earlier one.
-fn any_run_issued(day: Int, hour: Int, edit rng: random.Rng) -> Run {
-  first_day = day + rng.below(2)
-  Run {
-    issue_day: day,
-    issue_hour: hour,
-    first_day,
-    last_day: first_day + rng.below(4),
-    members: 1 + rng.below(3),
-  }
-}
-
-fn any_celsius(edit rng: random.Rng) -> Celsius { Celsius.units(rng.below(4000) - 1000) }
-
-// Gives the region any base, and some of the cities, which may differ hugely in size.
-fn define_at_random(region: Str, edit rng: random.Rng) -> Region {
-  var names = copy model_cities, cities = List<(Text, Int)>()
-  rng.shuffle(edit names)
-  for name in names[..1 + rng.below(names.size)] {
-    most = if rng.below(4) == 0 { 1_000_000_000 } else { 9 }
-    cities.push((name, 1 + rng.below(most)))
-  }
-
-  base = any_celsius(edit rng)
-  define(region, base, cities)
-  Region { base: base.units, populations: Map.of_pairs(cities) }
 }
 
 test "the server agrees with a plain model, in whatever order the pieces come" (seed: u64) {
@@ -1189,92 +1058,6 @@ test "an analyst who follows a period while feeds write sees it as it was at one
       | "404 no run up to that one is complete" | "13.0000"
     expect outline(period(date(1), date(5))) == "13.0000"
   })
-}
-
-// Posts most of what a run has, or more often all of it. What's posted again is a correction.
-fn post_at_random(edit posted: Posted, run: Run, edit rng: random.Rng) {
-  has_gaps = rng.below(3) == 0
-  var readings = List<Text>()
-  for city in model_cities {
-    for day in run.first_day..=run.last_day {
-      for member in 0..run.members {
-        if has_gaps and rng.below(3) == 0 { continue }
-        celsius = any_celsius(edit rng)
-        readings.push(reading(city, date(day), member, celsius))
-        posted.cells[(run.issued(), city, day, member)] = celsius.units
-      }
-    }
-  }
-
-  expect post(run.issued(), readings).status() == 200
-}
-
-// A run may be issued before others that are stored, or take the place of one.
-fn issue_at_random(edit posted: Posted, edit rng: random.Rng) {
-  day = 2 + rng.below(6)
-  first_day = day + rng.below(3)
-  (last_day, members) = (first_day + rng.below(5), 1 + rng.below(3))
-  run = Run { issue_day: day, issue_hour: 23 * rng.below(2), first_day, last_day, members }
-  if posted.runs.any(it => it.issued() == run.issued()) { remove_run(edit posted, run.issued()) }
-  add_run(edit posted, run)
-  post_at_random(edit posted, run, edit rng)
-}
-
-// These two change the server and `posted` alike.
-fn add_run(edit posted: Posted, run: Run) {
-  expect declare(run.issued(), date(run.first_day), date(run.last_day), run.members).status() == 201
-  posted.add_run(run)
-}
-
-fn remove_run(edit posted: Posted, issued: Str) {
-  expect delete(issued).status() == 204
-  posted.remove_run(issued)
-}
-
-fn observe_at_random(edit posted: Posted, edit rng: random.Rng) {
-  var observations = List<Text>()
-  for _ in 0..8 {
-    (city, day, celsius) = (model_cities[rng.below(3)], 1 + rng.below(7), any_celsius(edit rng))
-    observations.push(observation(city, date(day), celsius))
-    posted.observed[(city, day)] = celsius.units
-  }
-
-  expect observe(observations).status() == 200
-}
-
-fn expect_fields(reply: Reply, fields: List<(Text, Text)>?) {
-  expect reply.status() == if fields is none { 404 } else { 200 }
-  for (path, value) in fields else [] { expect reply.json_at(path) == value }
-}
-
-// A scene begins on March 1, which is this day if January's numbers go on.
-const scene_day = 60
-
-fn expect_period_as_in(posted: Posted, edit rng: random.Rng) {
-  latest = posted.runs.last() else return
-  is_named = rng.below(2) == 0
-  to = if is_named { posted.runs[rng.below(posted.runs.size)] } else { latest }
-  (first_day, size, limit) = (1 + rng.below(6), 1 + rng.below(10), 1 + rng.below(4))
-  query = "&limit={limit}" + if is_named { "&to={to.issued()}" } else { "" }
-
-  // A small normal lies among the figures, and a large one above them.
-  normals: List<Int?> = [none, rng.below(1 + [200_000, 2_000_000][rng.below(2)])]
-  for normal in normals {
-    given = if normal is some(units) { "&normal={DegreeDays.units(units)}" } else { "" }
-    reply = period(date(first_day), date(first_day + size - 1), query + given)
-    days = List.filled_by(size, at => first_day + at)
-    expect_fields(reply, period_model.report(posted, days, to, normal, limit, today: scene_day))
-  }
-}
-
-fn write_at_random(edit posted: Posted, edit rng: random.Rng) {
-  match (rng.below(10), rng.choice(posted.runs)) {
-    (0, _) => posted.region = define_at_random("north", edit rng)
-    (1 | 2, _) => observe_at_random(edit posted, edit rng)
-    (3, some(run)) => post_at_random(edit posted, run, edit rng)
-    (4, some(run)) => remove_run(edit posted, run.issued())
-    else => issue_at_random(edit posted, edit rng)
-  }
 }
 
 test "a period agrees with a plain model, as runs, observations and the region change" (seed: u64) {
