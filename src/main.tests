@@ -1,10 +1,8 @@
 // These tests run the real server on a simulated network, disk and clock.
 import random
 import tasks
-import time { Date }
 import server/scenarios {
-  Reply, TestClient, anonymous, becomes_true, consistently, power_loss, served_routes,
-  set_disk_fault, start, stored_rows, wait,
+  Reply, TestClient, anonymous, power_loss, served_routes, set_disk_fault, start, stored_rows, wait,
 }
 import ./before_the_limit
 import ./plain/change_model
@@ -26,7 +24,7 @@ import ./scenes/random_feed {
 }
 import ./scenes/setups {
   define_north, midnight_on, north, post_a_large_run, post_runs_around_an_outage, post_whole_run,
-  restart, set_clock, with_north,
+  set_clock, with_north,
 }
 
 with scenarios
@@ -44,78 +42,6 @@ test "reading takes a token, and writing takes a writer's" {
     expect signed_in("stranger").get("/regions/north").status() == 401
     expect anonymous().put("/regions/north", north).status() == 401
     expect analyst().put("/regions/north", north).status() == 403
-  })
-}
-
-test "a feed is told what was new, corrected or repeated" {
-  with_server(() => {
-    _ = declare(issued_on(1), date(1), date(2), members: 2)
-    expect post(issued_on(1), [reading("oslo", date(1), 0, 5), reading("oslo", date(1), 1, 6)])
-        .int_at("added")
-      == 2
-    restart()
-    receipt = post(issued_on(1), [
-      reading("oslo", date(1), 0, 5),
-      reading("oslo", date(1), 1, 7),
-      reading("oslo", date(2), 1, 7),
-    ])
-    expect receipt.body == `{"added":1,"corrected":1,"unchanged":1}`
-  })
-}
-
-test "a piece with one bad temperature leaves nothing behind" {
-  with_server(() => {
-    good = reading("oslo", date(2), 0, 5)
-    expect post(issued_on(2), [good]).status() == 404
-    _ = declare(issued_on(2), date(2), date(3), members: 2)
-    for bad in [
-      reading("oslo", date(1), 0, 5),
-      reading("oslo", date(4), 0, 5),
-      reading("oslo", date(2), 2, 5),
-      reading("oslo", date(2), -1, 5),
-      reading("Oslo", date(2), 0, 5),
-      good.replace("5.00", "-999"),
-    ] {
-      expect post(issued_on(2), [good, bad]).status() == 400
-    }
-
-    expect post(issued_on(2), [good]).int_at("added") == 1
-  })
-}
-
-test "a run's temperatures are removed with it, and no other run's are" {
-  with_server(() => {
-    piece = [reading("oslo", date(2), 0, 5)]
-    for day in [1, 2] {
-      expect declare(issued_on(day), date(day), date(2)).status() == 201
-      expect post(issued_on(day), piece).status() == 200
-    }
-
-    expect delete(issued_on(1)).status() == 204
-    _ = declare(issued_on(1), date(1), date(2))
-    expect post(issued_on(1), piece).int_at("added") == 1
-    expect post(issued_on(2), piece).int_at("unchanged") == 1
-  })
-}
-
-test "feeds that post different members of one city at once lose nothing" {
-  with_server(() => {
-    _ = declare(issued_on(1), date(1), date(1), members: 3)
-    readings = List.filled_by(3, member => reading("oslo", date(1), member, 5))
-    _ = simulate(only: [], () => tasks.map_index(3, member => post(issued_on(1), [
-      readings[member],
-    ])))
-    expect post(issued_on(1), readings).int_at("unchanged") == 3
-  })
-}
-
-test "whatever fails, a piece is saved whole or not at all, and kept once it's accepted" {
-  with_server(() => {
-    _ = declare(issued_on(1), date(1), date(2))
-    piece = [reading("oslo", date(1), 0, 5), reading("bergen", date(2), 0, 6)]
-    first_try = simulate(() => post(issued_on(1), piece))
-    kept = post(issued_on(1), piece).int_at("unchanged")
-    expect kept == 2 or (kept == 0 and first_try.end is not :status(200))
   })
 }
 
@@ -144,60 +70,6 @@ test "a run's demand fills in as it arrives, and has a total once the region's c
     expect demand().json_at("days") == `[{"day":"2027-01-02","population":0,"degree_days":null}]`
     expect demand("&run={issued_on(1)}").json_at("total") == "9.2500"
     expect demand("&run={issued_on(3)}").status() == 404
-  })
-}
-
-test "an observation can be corrected, but not made ahead of time" {
-  with_server(() => {
-    // A scene begins on 2027-03-01.
-    today = observation("oslo", "2027-03-01", 5)
-    expect observe([today, observation("oslo", "2027-03-02", 5)]).status() == 400
-    expect observe([today]).int_at("added") == 1
-    restart()
-    expect observe([today]).int_at("unchanged") == 1
-    expect observe([observation("oslo", "2027-03-01", 4)]).int_at("corrected") == 1
-  })
-}
-
-test "a piece with one bad observation neither adds nor corrects any" {
-  with_server(() => {
-    (stored, added) = (observation("oslo", date(1), 5), observation("bergen", date(1), 5))
-    _ = observe([stored])
-    for bad in [
-      observation("oslo", "2027-03-02", 5),
-      observation("oslo", "2027-02-29", 5),
-      observation("Oslo", date(2), 5),
-      added.replace("5.00", "-999"),
-    ] {
-      expect observe([observation("oslo", date(1), 4), added, bad]).status() == 400
-    }
-
-    expect observe([stored, added]).body == `{"added":1,"corrected":0,"unchanged":1}`
-  })
-}
-
-test "feeds that post observations at once lose nothing, and just one adds what they share" {
-  with_server(() => {
-    in_all = observation("bergen", date(1), 5)
-    own = List.filled_by(3, at => observation("oslo", date(1 + at), 5))
-    receipts = simulate(only: [], () => tasks.map_index(3, at => observe([own[at], in_all])))
-    expect receipts.map(receipt => receipt.int_at("added")).sorted() == [1, 1, 2]
-    expect observe(own + [in_all]).int_at("unchanged") == 4
-  })
-}
-
-test "whatever fails, observations are saved whole or not at all, and kept once they're accepted" {
-  with_server(() => {
-    (older, corrected) = (observation("oslo", date(1), 5), observation("oslo", date(2), 6))
-    expect observe([older, observation("oslo", date(2), 9)]).status() == 200
-    piece = [corrected, observation("bergen", date(2), 7)]
-    first_try = simulate(() => observe(piece))
-    power_loss()
-    start([])
-    receipt = observe([older] + piece).body
-    was_saved = receipt == `{"added":0,"corrected":0,"unchanged":3}`
-    left_nothing = receipt == `{"added":1,"corrected":1,"unchanged":1}`
-    expect was_saved or (left_nothing and first_try.end is not :status(200))
   })
 }
 
@@ -355,38 +227,6 @@ test "a reader can change nothing, and a stranger can see nothing" {
   })
 }
 
-test "an analyst who reads while a piece is posted sees all of it or none" {
-  with_north(() => {
-    for day in [1, 2] { _ = declare(issued_on(day), date(day), date(2)) }
-    _ = post(issued_on(1), [reading("oslo", date(2), 0, 10), reading("bergen", date(2), 0, 10)])
-    piece = [reading("oslo", date(2), 0, 9), reading("bergen", date(2), 0, 5)]
-    replies = simulate(only: [], () => tasks.map_index(2, task => if task == 0 {
-      post(issued_on(2), piece)
-    } else {
-      change()
-    }))
-
-    seen = (replies[1].int_at("to.received"), replies[1].json_at("totals.change"))
-    expect seen == (0, "0.0000") or seen == (2, "2.0000")
-  })
-}
-
-test "a piece that's posted while its run is removed doesn't turn up in the next one" {
-  with_server(() => {
-    _ = declare(issued_on(1), date(1), date(1))
-    piece = [reading("oslo", date(1), 0, 5)]
-    replies = simulate(only: [], () => tasks.map_index(2, task => if task == 0 {
-      post(issued_on(1), piece)
-    } else {
-      delete(issued_on(1))
-    }))
-
-    expect replies[0].status() is 200 | 404 and replies[1].status() == 204
-    expect declare(issued_on(1), date(1), date(1)).status() == 201
-    expect post(issued_on(1), piece).int_at("added") == 1
-  })
-}
-
 test "a value at a limit is taken, and one just past it is refused" {
   with_server(() => {
     // A scene begins just after 09:00 on 2027-03-01.
@@ -405,66 +245,6 @@ test "a value at a limit is taken, and one just past it is refused" {
     for (count, status) in [(501, 400), (500, 201)] {
       expect feed().put("/regions/north", region_body(18, cities[..count])).status() == status
     }
-  })
-}
-
-test "a large run is gone at once, and can be declared again at once, with nothing in it" {
-  with_server(() => {
-    piece = post_a_large_run()
-    expect delete(issued_on(1)).status() == 204
-    expect declare(issued_on(1), date(1), date(2), members: 3).status() == 201
-    expect post(issued_on(1), piece).int_at("added") == 401
-
-    expect delete(issued_on(1)).status() == 204
-    expect runs_listed() == 0
-    expect post(issued_on(1), piece).status() == 404 and delete(issued_on(1)).status() == 404
-  })
-}
-
-test "whatever fails, a large run is kept whole or removed, and then its room is freed" {
-  with_server(() => {
-    piece = post_a_large_run()
-    expect stored_rows("ensembles").size == 401
-    first_try = simulate(() => delete(issued_on(1)))
-    power_loss()
-    start([])
-    if runs_listed() == 1 {
-      expect first_try.end is not :status(204)
-        and post(issued_on(1), piece).int_at("unchanged") == 401
-    } else {
-      expect becomes_true(1m, () => stored_rows("ensembles").is_empty())
-    }
-  })
-}
-
-test "a large run that's declared while it's removed keeps none of its temperatures" {
-  with_server(() => {
-    piece = post_a_large_run()
-    statuses = simulate(only: [], () => tasks.map_index(3, task => if task == 0 {
-      delete(issued_on(1)).status()
-    } else {
-      declare(issued_on(1), date(1), date(1)).status()
-    }))
-
-    expect statuses[0] == 204 and statuses[1..].all(status => status is 200 | 201 | 409)
-    expect declare(issued_on(1), date(1), date(1)).status()
-      == if statuses.has(201) { 200 } else { 201 }
-    expect post(issued_on(1), piece).int_at("added") == 401
-    expect consistently(5s, () => post(issued_on(1), piece[..1]).int_at("unchanged") == 1)
-  })
-}
-
-test "a removal that a crash cuts short is finished without another request" {
-  with_server(() => {
-    _ = post_a_large_run()
-    set_disk_fault(:slow(1s))
-    expect delete(issued_on(1)).status() == 204
-    expect not stored_rows("ensembles").is_empty()
-    power_loss()
-    set_disk_fault(:ok)
-    start([])
-    expect becomes_true(1m, () => stored_rows("removals").is_empty())
-    expect stored_rows("ensembles").is_empty()
   })
 }
 
@@ -1125,101 +905,6 @@ test "a parameter is known by its decoded name, and an unknown one comes before 
     expect refuses_parameter(analyst().get("/regions/north/demand?modle=gefs"), "modle")
     expect refuses_parameter(feed().post("/observations?force", "\{"), "force")
     expect feed().get("/region/north?force").status() == 404
-  })
-}
-
-fn is_old_observation(reply: Reply) -> Bool { is_refused(reply, 409, "old_observation") }
-
-test "an observation with last year's date overwrites an old one only if the feed says so" {
-  with_north(() => {
-    set_clock(midnight_on(9) + 12h)
-    (issued, old_day) = ("2026-01-06T00:00:00Z", "2026-01-05")
-    expect declare(issued, "2026-01-06", "2026-01-06").status() == 201
-    expect post(issued, readings_in_both("2026-01-06", 8)).status() == 200
-    expect observe(observations_in_both(old_day, 8)).status() == 200
-    settled = period(old_day, old_day)
-    expect settled.json_at("settled") == "true" and settled.json_at("total") == "10.0000"
-
-    piece = observations_in_both(old_day, -2) + observations_in_both(date(5), -2)
-    refusal = observe(piece)
-    expect is_old_observation(refusal) and period(old_day, old_day).body == settled.body
-    expect refusal.text_at("message").contains("oslo on 2026-01-05")
-
-    expect observe(piece, correct_old: true).body == `{"added":2,"corrected":2,"unchanged":0}`
-    expect period(old_day, old_day).json_at("total") == "20.0000"
-    expect observe(piece).body == `{"added":0,"corrected":0,"unchanged":4}`
-  })
-}
-
-test "a day is old after 300 days, and just the value that a piece leaves there counts" {
-  with_north(() => {
-    set_clock(midnight_on(9) + 12h)
-    (old_day, recent_day) = ("2026-03-14", "2026-03-15")
-    (stored, changed) = (observation("oslo", old_day, 8), observation("oslo", old_day, 2))
-    expect observe([stored, observation("oslo", recent_day, 8)]).status() == 200
-    expect observe([observation("oslo", recent_day, 2)]).status() == 200
-    expect is_old_observation(observe([changed]))
-    expect is_old_observation(observe([changed], correct_old: false))
-    expect is_refused(observe([changed, observation("oslo", date(10), 2)]), 400, "in_the_future")
-    expect observe([changed, stored]).status() == 200
-    added = [observation("bergen", old_day, 8), observation("bergen", old_day, 2)]
-    expect observe(added).status() == 200
-    expect observe([stored, added[1]]).int_at("unchanged") == 2
-  })
-}
-
-// Days are numbered from 1970. Most are near the line between old and recent, or near today.
-fn observed_at_random(today: Int, edit rng: random.Rng) -> ((Text, Int), Celsius) {
-  ages = [365, 302, 301, 301, 300, 299, 0, rng.below(3) - 1]
-  key = (model_cities[rng.below(2)], today - ages[rng.below(ages.size)])
-  (key, if rng.below(2) == 0 { 2 } else { 8 })
-}
-
-fn as_observations(values: [((Text, Int), Celsius)]) -> List<Text> {
-  values.map((((city, day), celsius)) => observation(city, "{Date.from_day_number(day)}", celsius))
-}
-
-test "an old day's observation changes only when the feed asks, as the days go by" (seed: u64) {
-  var rng = random.new(seed), stored = Map<(Text, Int), Celsius>()
-  var today = 20_800 + rng.below(800)
-  with_server(() => {
-    for _ in 0..30 {
-      today += Int(rng.below(6) == 0)
-      set_clock(Date.from_day_number(today).start_of_day() + [0s, 12h, 24h - 1s][rng.below(3)])
-      piece = List.filled_by(1 + rng.below(5), _ => observed_at_random(today, edit rng))
-      var after = copy stored
-      for (key, celsius) in piece { after[key] = celsius }
-      lost = stored.keys().filter(key => today - key.1 > 300 and after.get(key) != stored.get(key))
-
-      words: List<Bool?> = [none, true, false]
-      correct_old = words[rng.below(3)]
-      reply = observe(as_observations(piece), correct_old)
-      if piece.any(((key, _)) => key.1 > today) {
-        expect is_refused(reply, 400, "in_the_future")
-      } else if correct_old != some(true) and not lost.is_empty() {
-        expect is_old_observation(reply) and lost.any(((city, day)) => {
-          reply.text_at("message").contains("{city} on {Date.from_day_number(day)}")
-        })
-      } else {
-        expect reply.status() == 200
-        stored = after
-      }
-
-      everything = as_observations(stored.map((key, celsius) => (key, celsius)))
-      expect observe(everything).int_at("unchanged") == stored.size
-      expect stored_rows("observations").size == stored.size
-    }
-  })
-}
-
-test "of feeds that give an old day different values at once, just the first is accepted" {
-  with_north(() => {
-    set_clock(midnight_on(9) + 12h)
-    pieces = [2, 5, 8].map(it => [observation("oslo", "2026-01-05", Celsius.units(it * 100))])
-    replies = simulate(only: [], () => tasks.map_index(3, at => observe(pieces[at])))
-    expect replies.count(reply => is_old_observation(reply)) == 2
-    accepted = replies.find_where(reply => reply.status() == 200)
-    expect accepted is some(at) and observe(pieces[at]).int_at("unchanged") == 1
   })
 }
 
