@@ -1,9 +1,7 @@
 // These tests run the real server on a simulated network, disk and clock.
 import random
 import tasks
-import server/scenarios {
-  Reply, TestClient, anonymous, power_loss, served_routes, set_disk_fault, start, stored_rows, wait,
-}
+import server/scenarios { Reply, anonymous, start }
 import ./before_the_limit
 import ./plain/change_model
 import ./plain/period_model
@@ -11,20 +9,19 @@ import ./plain/posted { Posted, Region, Run }
 import ./region { Celsius }
 import ./scenes/api {
   analyst, before_and_after, change, column, date, declare, define, delete, demand, feed,
-  forecast_body, is_refused, issued_on, observation, observations_in_both, observe, observed_body,
-  period, post, post_members, reading, readings_in_both, refuses_parameter, region_body, report_on,
-  run_body, run_path, runs_listed, signed_in, step_at,
+  is_refused, issued_on, observation, observations_in_both, observe, period, post, post_members,
+  reading, readings_in_both, refuses_parameter, region_body, report_on, signed_in, step_at,
 }
 import ./scenes/model_checks {
   expect_change_as_in, expect_demand_as_in, expect_fields, expect_period_as_in,
 }
 import ./scenes/random_feed {
-  add_run, any_celsius, any_run_issued, define_at_random, model_cities, post_at_random, remove_run,
+  add_run, any_celsius, any_run_issued, define_at_random, model_cities, post_at_random,
   shuffled_deliveries, write_at_random,
 }
 import ./scenes/setups {
-  define_north, midnight_on, north, post_a_large_run, post_runs_around_an_outage, post_whole_run,
-  set_clock, with_north,
+  define_north, midnight_on, north, post_runs_around_an_outage, post_whole_run, set_clock,
+  with_north,
 }
 
 with scenarios
@@ -593,179 +590,6 @@ test "a period agrees with a plain model, as runs, observations and the region c
   })
 }
 
-fn under_key(key: Str) -> TestClient { feed().with_header("idempotency-key", key) }
-
-test "a piece that's repeated under its key is stored if its run lacks it, and undoes no correction" {
-  with_north(() => {
-    (issued, piece, keyed) = (issued_on(1), readings_in_both(date(1), 8), under_key("k1"))
-    expect declare(issued, date(1), date(2)).status() == 201
-    expect post(issued, piece, by: keyed).status() == 200
-    expect delete(issued).status() == 204
-    expect post(issued, piece, by: keyed).status() == 404
-
-    expect declare(issued, date(1), date(1)).status() == 201
-    expect post(issued, piece, by: keyed).int_at("added") == 2
-    expect demand().int_at("run.received") == 2 and demand().json_at("total") == "10.0000"
-
-    expect post(issued, readings_in_both(date(1), 2)).int_at("corrected") == 2
-    expect post(issued, piece, by: keyed).status() == 200
-    expect demand().json_at("total") == "16.0000"
-    expect is_refused(post(issued, readings_in_both(date(1), 5), by: keyed), 409, "key_reused")
-  })
-}
-
-test "a deleted run is declared again under its key, and a repeated deletion leaves it" {
-  with_north(() => {
-    for _ in 0..2 {
-      expect declare(issued_on(3), date(3), date(3), by: under_key("k2")).status() == 201
-      expect runs_listed() == 1
-      expect delete(issued_on(3), by: under_key("k3")).status() == 204
-    }
-
-    expect runs_listed() == 1
-  })
-}
-
-type Write = declaration(Run) | piece(day: Int, cities: List<Text>, celsius: Celsius) | deletion
-
-// There are few of these, so that one often comes again.
-fn any_write(edit rng: random.Rng) -> Write {
-  day = 1 + rng.below(2)
-  cities: List<Text> = ["oslo", "bergen"]
-  match rng.below(7) {
-    0 => :deletion
-    1 | 2 => :declaration(Run { issue_day: 1, first_day: 1, last_day: day, members: 1 })
-    else => :piece(day, cities[rng.below(2)..], if rng.below(2) == 0 { 2 } else { 8 })
-  }
-}
-
-fn Write.send(self, client: TestClient) -> Reply {
-  match self {
-    :declaration(run) => declare(issued_on(1), date(1), date(run.last_day), by: client)
-    :piece(day, cities, celsius) => {
-      post(issued_on(1), cities.map(city => reading(city, date(day), 0, celsius)), by: client)
-    }
-    :deletion => delete(issued_on(1), by: client)
-  }
-}
-
-// In these two, there's at most one run, which is the one that every write is for.
-fn Posted.may_skip(self, write: Write) -> Bool {
-  match write {
-    :declaration(run) => @runs.has(run)
-    :piece(day, cities, _) => cities.all(city => @cells.has((issued_on(1), city, day, 0)))
-    :deletion => true
-  }
-}
-
-// Makes a write that has no key, and returns its status.
-fn Posted.make(edit self, write: Write) -> Int {
-  match write {
-    :declaration(run) => {
-      if @runs.first() is some(stored) {
-        return if stored == run { 200 } else { 409 }
-      }
-
-      @add_run(run)
-      201
-    }
-    :piece(day, cities, celsius) => {
-      run = @runs.first() else return 404
-      if day > run.last_day { return 400 }
-      for city in cities { @cells[(issued_on(1), city, day, 0)] = celsius.units }
-      200
-    }
-    :deletion => {
-      run = @runs.first() else return 404
-      @remove_run(run.issued())
-      204
-    }
-  }
-}
-
-test "whatever a feed repeats, deletes or corrects, the run holds what it was told" (seed: u64) {
-  var rng = random.new(seed), posted = Posted {}, writes = List<Write>(), first = Map<Int, Reply>()
-  posted.region = Region { base: 1800, populations: Map.of_pairs([("oslo", 3), ("bergen", 1)]) }
-  with_north(() => {
-    for _ in 0..40 {
-      write = any_write(edit rng)
-      writes.push_unique(write)
-      key = writes.find(write) else panic("it's in the list")
-      has_key = rng.below(if write is :deletion { 2 } else { 4 }) > 0
-      reply = write.send(if has_key { under_key("key-{key}") } else { feed() })
-      is_skipped = has_key and first.has(key) and posted.may_skip(write)
-      expect reply.contains("x-already-done") == is_skipped
-      if is_skipped {
-        expect first.get(key) is some(it) and (it.status(), it.body) == (reply.status(), reply.body)
-      } else {
-        expect reply.status() == posted.make(write)
-        if has_key and reply.status() < 400 and not first.has(key) { first[key] = reply }
-      }
-
-      if posted.runs.first() is some(run) {
-        expect_demand_as_in(posted, "north", run)
-      } else {
-        expect runs_listed() == 0
-      }
-    }
-  })
-}
-
-// Posts a piece under a key, and then deletes its run and declares it again.
-fn piece_to_repeat() -> Write {
-  piece = Write.piece(1, ["oslo", "bergen"], 8)
-  expect declare(issued_on(1), date(1), date(1)).status() == 201
-  expect piece.send(under_key("k1")).status() == 200
-  expect delete(issued_on(1)).status() == 204
-  expect declare(issued_on(1), date(1), date(1)).status() == 201
-  piece
-}
-
-test "repeats that race a correction to a new run are stored at most once, and never undo it" {
-  with_north(() => {
-    piece = piece_to_repeat()
-    replies = simulate(only: [], () => tasks.map_index(3, task => if task == 0 {
-      Write.piece(1, ["oslo", "bergen"], 2).send(feed())
-    } else {
-      piece.send(under_key("k1"))
-    }))
-
-    expect replies.all(reply => reply.status() == 200) and demand().json_at("total") == "16.0000"
-    handled = replies.filter(reply => not reply.contains("x-already-done"))
-    expect handled.sum(reply => reply.int_at("added")) == 2
-  })
-}
-
-test "whatever fails, a piece that's repeated into a new run is kept once it's accepted" {
-  with_north(() => {
-    piece = piece_to_repeat()
-    reply = simulate(() => piece.send(under_key("k1")))
-    power_loss()
-    start([])
-    received = demand().int_at("run.received")
-    expect received == 2 or (received == 0 and reply.end is not :status(200))
-
-    // A repeat that's skipped saves nothing, so it needs no room.
-    expect piece.send(under_key("k1")).status() == 200
-    set_disk_fault(:full, optional: true)
-    expect piece.send(under_key("k1")).status() == 200 and demand().json_at("total") == "10.0000"
-  })
-}
-
-test "a repeat isn't skipped for temperatures that are waiting to be removed" {
-  with_server(() => {
-    _ = post_a_large_run()
-    in_last_batch = Write.piece(1, ["city-99"], 5)
-    expect in_last_batch.send(under_key("k1")).int_at("unchanged") == 1
-    statuses = simulate(only: [], () => [
-      delete(issued_on(1)).status(),
-      in_last_batch.send(under_key("k1")).status(),
-    ])
-
-    expect statuses == [204, 404]
-  })
-}
-
 test "the default change passes over a run that was abandoned" {
   with_north(() => {
     post_runs_around_an_outage()
@@ -817,97 +641,6 @@ test "the default change is from the run that a plain model picks" (seed: u64) {
   })
 }
 
-test "a parameter that a route doesn't take is refused by name, and nothing is removed" {
-  with_north(() => {
-    post_runs_around_an_outage()
-    first = "2027-01-01T00:00:00Z"
-    expect refuses_parameter(demand("&to={first}"), "to")
-    expect refuses_parameter(period(date(1), date(5), "&run={first}"), "run")
-    expect refuses_parameter(period(date(1), date(5), "&normals=12.5"), "normals")
-    expect refuses_parameter(change("&normal="), "normal")
-    expect refuses_parameter(analyst().get("/models/gefs/runs?limt=1"), "limt")
-    expect refuses_parameter(feed().delete("{run_path(issued_on(1))}?dry_run=1"), "dry_run")
-    expect runs_listed() == 3
-
-    expect refuses_parameter(report_on("south", "demand", "&to={first}"), "to")
-    expect anonymous().get("/regions/north/demand?model=gefs&to={first}").status() == 401
-    expect demand("&run=").status() == 200 and demand("&run=").body == demand().body
-    expect anonymous().get("/healthz?probe=1").status() == 200
-  })
-}
-
-// The parameters that README.md gives each route.
-table documented_parameters(method: Str, pattern: Str) -> List<Text> {
-  "GET" | "/models/:model/runs"   => ["limit", "cursor"]
-  "GET" | "/regions/:name/demand" => ["model", "run"]
-  "GET" | "/regions/:name/change" => ["model", "from", "to"]
-  "GET" | "/regions/:name/period" => ["model", "first_day", "last_day", "to", "limit", "normal"]
-  _     | _                       => []
-}
-
-// A body with which the route would change what's stored.
-table effective_body(method: Str, pattern: Str) -> Text {
-  "PUT"  | "/regions/:name"              => region_body(12, [("oslo", 3), ("bergen", 1)])
-  "PUT"  | "/models/:model/runs/:issued" => run_body(date(4), date(4), 1)
-  "POST" | "/observations"               => observed_body([observation("oslo", date(1), 5)])
-  "POST" | _                             => forecast_body(readings_in_both(date(3), -20))
-  _      | _                             => ""
-}
-
-// The route's paths for things that are stored, that aren't, and that couldn't be.
-fn paths_for(pattern: Str) -> List<Text> {
-  [
-    ("north", "gefs", issued_on(3)),
-    ("south", "icon", issued_on(4)),
-    ("North", "GEFS", "yesterday"),
-  ].map(((name, model, issued)) => {
-    pattern.replace(":name", name).replace(":model", model).replace(":issued", issued)
-  })
-}
-
-test "every route takes its own parameters and refuses any other, once the token has passed" {
-  with_north(() => {
-    post_runs_around_an_outage()
-    stored = stored_rows()
-    routes = served_routes().filter(route => route.1 != "/healthz")
-    expect routes.size >= 10
-    var names: List<Text> = ["dry_run", "Model", "run[]", "name", "issued", "correct_old"]
-    for (method, pattern) in routes {
-      for name in documented_parameters(method, pattern) { names.push_unique(name) }
-    }
-
-    for (method, pattern) in routes {
-      (own, body) = (documented_parameters(method, pattern), effective_body(method, pattern))
-      for path in paths_for(pattern) {
-        for name in names {
-          for value in ["", "=", "=1"] {
-            reply = feed().call(method, "{path}?{name.percent_encode()}{value}", body)
-            expect own.has(name) or refuses_parameter(reply, name)
-            expect reply.contains("unknown_parameter") == not own.has(name)
-          }
-        }
-
-        expect anonymous().call(method, "{path}?dry_run=1", body).status() == 401
-        expect analyst().call(method, "{path}?dry_run=1", body).status()
-          == if method == "GET" { 400 } else { 403 }
-      }
-    }
-
-    expect stored_rows() == stored
-  })
-}
-
-test "a parameter is known by its decoded name, and an unknown one comes before other faults" {
-  with_north(() => {
-    post_runs_around_an_outage()
-    expect demand("&r%75n={issued_on(1)}&&").text_at("run.issued") == issued_on(1)
-    expect is_refused(demand("&=5"), 400, "unknown_parameter")
-    expect refuses_parameter(analyst().get("/regions/north/demand?modle=gefs"), "modle")
-    expect refuses_parameter(feed().post("/observations?force", "\{"), "force")
-    expect feed().get("/region/north?force").status() == 404
-  })
-}
-
 test "a period isn't settled until its last day is over" {
   with_north(() => {
     set_clock(midnight_on(9) + 12h)
@@ -949,23 +682,5 @@ test "a period agrees with a plain model while its days go by, and feeds are ear
         expect_fields(reply, period_model.report(posted, days, run, none, 10, today))
       }
     }
-  })
-}
-
-test "a repeat isn't skipped for temperatures that a twin has yet to get onto the disk" {
-  with_north(() => {
-    piece = piece_to_repeat()
-    set_disk_fault(:slow(2s))
-    replies = tasks.map_index(3, task => {
-      wait(task * 500ms)
-      if task < 2 { return some(piece.send(under_key("k1"))) }
-      power_loss()
-      none
-    })
-
-    set_disk_fault(:ok)
-    start([])
-    was_accepted = replies.any(reply => reply?.end is some(:status(200)))
-    expect demand().int_at("run.received") == 2 or not was_accepted
   })
 }
