@@ -1,7 +1,7 @@
 // Starts the real server on a simulated network, disk and clock, and tests what goes for every
 // route. scenes/ has a file of such tests for each subject, and plain/ has the slow models that
 // some of them compare the server with.
-import server/scenarios { anonymous, start }
+import server/scenarios { anonymous, becomes_true, set_disk_fault, start }
 import ./before_the_limit
 import ./scenes/api {
   analyst, date, declare, delete, feed, issued_on, observation, observe, post, reading, region_body,
@@ -76,5 +76,15 @@ test "a value at a limit is taken, and one just past it is refused" {
     for (count, status) in [(501, 400), (500, 201)] {
       expect feed().put("/regions/north", region_body(18, cities[..count])).status() == status
     }
+  })
+}
+
+test "the health check passes while writes fail, and a write that got 503 can be sent again" {
+  with_server(() => {
+    piece = [observation("oslo", date(1), 5)]
+    set_disk_fault(:error)
+    expect observe(piece).status() == 503 and anonymous().get("/healthz").status() == 200
+    set_disk_fault(:ok)
+    expect becomes_true(1m, () => observe(piece).status() == 200)
   })
 }

@@ -6,12 +6,12 @@ import ../main { with_server }
 import ../plain/posted { Posted, Region, Run }
 import ../region { Celsius }
 import ./api {
-  date, declare, delete, demand, feed, is_refused, issued_on, post, reading, readings_in_both,
-  runs_listed,
+  date, declare, delete, demand, feed, is_refused, issued_on, observations_in_both, observe, period,
+  post, reading, readings_in_both, runs_listed,
 }
 import ./model_checks { expect_demand_as_in }
 import ./random_feed { add_run, remove_run }
-import ./setups { post_a_large_run, with_north }
+import ./setups { post_a_large_run, post_whole_run, restart, with_north }
 
 with scenarios
 
@@ -112,6 +112,19 @@ test "a deleted run is declared again under its key, and a repeated deletion lea
     }
 
     expect runs_listed() == 1
+  })
+}
+
+test "observations that are repeated under their key after a crash undo no correction" {
+  with_north(() => {
+    post_whole_run(issued_on(2), 2, 2, 8)
+    piece = observations_in_both(date(1), 8)
+    expect observe(piece, by: under_key("k1")).int_at("added") == 2
+    expect observe(observations_in_both(date(1), 2)).int_at("corrected") == 2
+    restart()
+    repeat = observe(piece, by: under_key("k1"))
+    expect repeat.status() == 200 and repeat.int_at("added") == 2
+    expect period(date(1), date(1)).json_at("total") == "16.0000"
   })
 }
 

@@ -1,8 +1,8 @@
 // Filling out a period's days that have no figure.
 import server/scenarios
 import ./api {
-  change, column, date, declare, demand, issued_on, observation, observe, period, post_members,
-  refuses_parameter, step_at,
+  change, column, date, declare, delete, demand, issued_on, observation, observe, period,
+  post_members, refuses_parameter, step_at,
 }
 import ./setups { post_whole_run, with_north }
 
@@ -74,6 +74,20 @@ test "a past day with no forecast counts as the normal until every city is obser
     expect observed.int_at("days.0.observed_population") == 4
     expect step_at(observed, 0) == "24.0000 26.0000 2.0000 0.0000 0.0000"
     expect observed.json_at("total") == "26.0000"
+  })
+}
+
+test "a normal stands in for a day whose only forecast is deleted" {
+  with_north(() => {
+    post_whole_run(issued_on(1), 1, 2, 8)
+    post_whole_run(issued_on(2), 2, 2, 8)
+    expect period(date(1), date(2), "&normal=12.5").json_at("total") == "20.0000"
+
+    expect delete(issued_on(1)).status() == 204
+    filled = period(date(1), date(2), "&normal=12.5")
+    expect filled.json_at("total") == "22.5000" and filled.json_at("days.0.run") == "null"
+    expect step_at(filled, 0) == "25.0000 22.5000 0.0000 -2.5000 0.0000"
+    expect column(filled, "steps", "covered") == "1"
   })
 }
 

@@ -6,11 +6,11 @@ import server/scenarios { Reply, power_loss, start, stored_rows }
 import ../main { with_server }
 import ../region { Celsius }
 import ./api {
-  date, declare, is_refused, observation, observations_in_both, observe, period, post,
+  date, declare, is_refused, issued_on, observation, observations_in_both, observe, period, post,
   readings_in_both,
 }
 import ./random_feed { model_cities }
-import ./setups { midnight_on, restart, set_clock, with_north }
+import ./setups { midnight_on, post_whole_run, restart, set_clock, with_north }
 
 with scenarios
 
@@ -53,6 +53,22 @@ test "a piece with one bad observation neither adds nor corrects any" {
     }
 
     expect observe([stored, added]).body == `{"added":1,"corrected":0,"unchanged":1}`
+  })
+}
+
+test "an observation for a misspelled city is accepted, and the real one keeps its forecast" {
+  with_north(() => {
+    post_whole_run(issued_on(1), 1, 2, 8)
+    post_whole_run(issued_on(2), 2, 2, 8)
+    receipt = observe([observation("olso", date(1), -2), observation("bergen", date(1), 8)])
+    expect receipt.status() == 200 and receipt.int_at("added") == 2
+    waiting = period(date(1), date(1))
+    expect waiting.json_at("total") == "10.0000" and waiting.json_at("settled") == "false"
+    expect waiting.int_at("days.0.observed_population") == 1
+
+    expect observe([observation("oslo", date(1), -2)]).status() == 200
+    settled = period(date(1), date(1))
+    expect settled.json_at("total") == "17.5000" and settled.json_at("settled") == "true"
   })
 }
 

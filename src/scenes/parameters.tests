@@ -99,3 +99,10 @@ test "a parameter is known by its decoded name, and an unknown one comes before 
     expect feed().get("/region/north?force").status() == 404
   })
 }
+
+test "of several unknown parameters, the reply names the first" {
+  with_north(() => {
+    reply = demand("&zeta=1&alpha=1")
+    expect is_refused(reply, 400, "unknown_parameter") and refuses_parameter(reply, "zeta")
+  })
+}

@@ -6,7 +6,7 @@ import ../main { with_far_run, with_server }
 import ../plain/period_model
 import ../plain/posted { Posted, Run }
 import ./api {
-  analyst, column, date, declare, delete, demand, feed, is_refused, issued_on, observation,
+  analyst, change, column, date, declare, delete, demand, feed, is_refused, issued_on, observation,
   observations_in_both, observe, period, post, post_members, reading, readings_in_both, report_on,
   step_at,
 }
@@ -138,6 +138,17 @@ test "a day isn't past on the date of issue, and with no forecast it needs every
     observed = analyst().get(path)
     expect step_at(observed, 0) == "0.0000 24.0000 0.0000 24.0000 0.0000"
     expect observed.json_at("total") == "23.0000"
+  })
+}
+
+test "a change can count a day as observed at an earlier run than a period does" {
+  with_north(() => {
+    post_whole_run(issued_on(1), 1, 3, 8)
+    post_whole_run(issued_on(1, 12), 2, 4, 8)
+    expect observe(observations_in_both(date(1), -2)).status() == 200
+    expect change().json_at("totals")
+      == `{"before":30.0000,"after":50.0000,"change":20.0000,"parts":{"revised":0.0000,"newly_covered":10.0000,"observed":10.0000}}`
+    expect step_at(period(date(1), date(4)), 1) == "30.0000 40.0000 0.0000 10.0000 0.0000"
   })
 }
 

@@ -2,10 +2,10 @@
 import server/scenarios
 import ../main { with_server }
 import ./api {
-  analyst, before_and_after, change, date, define, demand, feed, issued_on, post, reading,
-  report_on,
+  analyst, before_and_after, change, date, define, demand, feed, issued_on, observation,
+  observations_in_both, observe, period, post, post_members, reading, report_on,
 }
-import ./setups { define_north, north, post_a_revision, restart, with_north }
+import ./setups { define_north, north, post_a_revision, post_whole_run, restart, with_north }
 
 with scenarios
 
@@ -58,6 +58,23 @@ test "redefining a region changes its reports on old runs, and nothing that was 
 
     define_north()
     expect change().body == original
+  })
+}
+
+test "adding a city takes away a settled period, until a run has that city" {
+  with_north(() => {
+    post_whole_run(issued_on(2), 2, 2, 8)
+    _ = observe(observations_in_both(date(1), 8) + [observation("bodo", date(1), 3)])
+    before = period(date(1), date(1))
+    expect before.json_at("total") == "10.0000" and before.json_at("settled") == "true"
+
+    define("north", 18, [("oslo", 3), ("bergen", 1), ("bodo", 1)])
+    expect period(date(1), date(1)).status() == 404
+
+    post_members(issued_on(2), "bodo", date(2), [8])
+    after = period(date(1), date(1))
+    expect after.json_at("total") == "11.0000" and after.json_at("settled") == "true"
+    expect after.int_at("population") == 5
   })
 }
 
