@@ -13,8 +13,8 @@ pub data Figure { degree_days: Daily, forecast: Forecast?, observed_population: 
 
 pub data Day { date: Date, is_past: Bool, figure: Figure? }
 
-// What the day adds to a sum.
-pub fn Day.amount(self, normal: Daily) -> Daily { @figure?.degree_days else normal }
+// What the day adds to a sum. With neither a figure nor a normal, that's nothing.
+pub fn Day.amount(self, normal: Daily?) -> Daily { @figure?.degree_days else normal else 0 }
 
 // Whether the day is before the UTC date of the run's issue.
 fn is_past_at(date: Date, run: Forecast) -> Bool {

@@ -9,9 +9,7 @@ import ./comparison { Part }
 import ./degree_days { Daily, DegreeDays }
 import ./figure
 import ./forecast { Forecast, Progress }
-import ./region { Region }
-import ./state { State }
-import ./steps { Move, Step }
+import ./steps { Inputs, Move, Step }
 
 pub data PeriodDay {
   day: Date,
@@ -37,29 +35,21 @@ pub data Period {
 pub Period is Json { writes_null = true }
 PeriodDay is Json { writes_null = true }
 
-// `runs` are the model's, from its first to the one that was asked for.
-pub fn report(
-  state: State,
-  region: Region,
-  runs: [Forecast],
-  dates: [Date],
-  normal: Daily?,
-  limit: steps.Limit,
-  now: Moment,
-) -> Period {
+// The last of the inputs' runs is the one that was asked for.
+pub fn report(inputs: Inputs, limit: steps.Limit, now: Moment) -> Period {
   // Apart from `arriving`, the reply depends only on the runs up to the last complete one.
-  spec are_stored = forecast.is_history(state, runs)
-  spec counted = runs[..steps.complete_end(state, region, runs)]
-  claim if are_stored { fails == counted.is_empty() }
+  spec are_stored = inputs.are_stored()
+  spec counted = inputs.first_runs(inputs.complete_end())
+  claim if are_stored { fails == counted.runs.is_empty() }
   claim if succeeds {
-    result.population == region.cities.sum(city => city.population)
+    result.population == inputs.region.cities.sum(city => city.population)
   }
 
-  claim if succeeds { result.days.map(it => it.day) == dates }
+  claim if succeeds { result.days.map(it => it.day) == inputs.dates }
   claim if succeeds and are_stored {
-    steps.are_last_steps(result.steps, state, region, counted, dates, normal else 0, limit)
+    steps.are_last_steps(result.steps, counted, limit)
       and steps.add_up(result.steps)
-      and every day in result.days { day.is_of(state, region, counted, normal) }
+      and every day in result.days { day.is_of(counted) }
   }
 
   claim if succeeds and are_stored {
@@ -71,57 +61,53 @@ pub fn report(
       and if result.total is some(total) { total.units == sum_of(result.days) }
   }
 
-  claim if succeeds and normal is not none { result.total is not none }
+  claim if succeeds and inputs.normal is not none { result.total is not none }
 
   claim if succeeds and are_stored {
-    every day in result.days { day.shows_its_source(state, region, counted) }
+    every day in result.days { day.shows_its_source(counted) }
   }
 
   claim if succeeds and are_stored {
-    result.settled == every date in dates {
-      figure.basis_of(state, region, counted, date).is_settled(state, region)
-        and date < time.date(now)
+    result.settled == every date in inputs.dates {
+      counted.basis_on(date).is_settled(inputs.state, inputs.region) and date < time.date(now)
     }
   }
 
   // Nobody is told to pay out on a day that isn't over.
   claim if succeeds and result.settled {
-    every date in dates { date.start_of_day() + 24h <= now }
+    every date in inputs.dates { date.start_of_day() + 24h <= now }
   }
 
   claim if succeeds and are_stored {
-    runs.last() is some(last) and match result.arriving {
-      none => last.is_complete(state, region)
-      some(it) => not last.is_complete(state, region)
-        and it.run == last.progress(state, region)
-        and it.is_of(state, region, counted, dates, last)
+    inputs.runs.last() is some(last) and match result.arriving {
+      none => last.is_complete(inputs.state, inputs.region)
+      some(it) => not last.is_complete(inputs.state, inputs.region)
+        and it.run == last.progress(inputs.state, inputs.region)
+        and it.is_of(counted, last)
     }
   }
 
-  followed = steps.to_last_complete(state, region, runs)
-  if followed.is_empty() { fail error.not_found("no run up to that one is complete") }
+  followed = inputs.to_last_complete()
+  if followed.runs.is_empty() { fail error.not_found("no run up to that one is complete") }
 
-  // With no normal, a day that has no figure adds nothing to a step.
-  trail = steps.follow(state, region, followed, dates, normal else 0, limit)
-  days = trail.moves.map(move => listed(move, normal))
-  population = region.population()
+  trail = steps.follow(followed, limit)
+  days = trail.moves.map(move => listed(move, inputs.normal))
+  population = inputs.region.population()
   prove if are_stored {
-    every day in days { day.is_of(state, region, counted, normal) }
+    every day in days { day.is_of(counted) }
   }
 
-  proof settled_is_right(days, state, region, counted, normal)
-  proof sources_are_shown(days, state, region, counted, normal)
-  to = runs[runs.size - 1]
-  arriving: Arriving? = if followed.size == runs.size {
+  proof settled_is_right(days, counted)
+  proof sources_are_shown(days, counted)
+  to = inputs.runs[inputs.runs.size - 1]
+  arriving: Arriving? = if followed.runs.size == inputs.runs.size {
     none
   } else {
-    so_far(state, region, to, trail.moves)
+    so_far(inputs, to, trail.moves)
   }
 
-  prove if are_stored and arriving is some(it) { it.is_of(state, region, counted, dates, to) } by {
-    if arriving is some(found) {
-      arriving_is_right(found, state, region, counted, dates, trail.moves, to)
-    }
+  prove if are_stored and arriving is some(it) { it.is_of(counted, to) } by {
+    if arriving is some(found) { arriving_is_right(found, counted, trail.moves, to) }
   }
 
   Period {
@@ -155,19 +141,20 @@ fn total_of(days: [PeriodDay]) -> DegreeDays? {
   total
 }
 
-fn so_far(state: State, region: Region, arriving: Forecast, moves: [Move]) -> Arriving {
-  claim result.run == arriving.progress(state, region)
-  claim result.compares(state, region, moves, arriving)
+fn so_far(inputs: Inputs, arriving: Forecast, moves: [Move]) -> Arriving {
+  claim result.run == arriving.progress(inputs.state, inputs.region)
+  claim result.compares(inputs, moves, arriving)
 
   var days = List<DayChange>(), total: DegreeDays = 0
   for move in moves {
     date = move.day.date
     in_use = move.day.figure?.forecast else continue
     if not arriving.run.covers(date) { continue }
-    day = change.on_what_is_shared(date, state, region, in_use, arriving) else continue
+    day = change.on_what_is_shared(date, inputs.state, inputs.region, in_use, arriving)
+      else continue
     total += day.change
     days.push(day)
   }
 
-  Arriving { run: arriving.progress(state, region), days, change: total }
+  Arriving { run: arriving.progress(inputs.state, inputs.region), days, change: total }
 }

@@ -77,6 +77,8 @@ fn show_period(_: SignedIn<Text>, request: Request, name: Str, wanted: WantedPer
   database.read(request, state => {
     region = find_region(state, name)
     to = forecast.find(state, wanted.model, wanted.to)
-    period.report(state, region, to.history(state), dates, wanted.normal, wanted.limit, now)
+    runs = to.history(state)
+    inputs = steps.Inputs { state, region, runs, dates, normal: wanted.normal }
+    period.report(inputs, wanted.limit, now)
   })
 }

@@ -14,6 +14,16 @@ pub const max_steps = 30
 
 pub type Limit = Int where 1 <= it <= max_steps
 
+// All that a period's steps are worked out from. `runs` are the model's, from its first to the one
+// that the period is followed up to, so an earlier step's inputs differ only in having fewer.
+pub data Inputs {
+  state: read State,
+  region: read Region,
+  runs: [Forecast],
+  dates: [Date],
+  normal: Daily?,
+}
+
 pub data Step {
   issued: Moment,
   totals: Totals,
@@ -28,90 +38,69 @@ pub data Move { day: Day, part: Part? = none, change: DegreeDays = 0 }
 pub data Trail { steps: List<Step>, moves: List<Move> }
 
 // Leaves off any incomplete runs at the end.
-pub fn to_last_complete(state: State, region: Region, runs: [Forecast]) -> [Forecast] {
-  claim result.size <= runs.size and result == runs[..result.size]
-  claim if forecast.is_history(state, runs) {
-    result.size == complete_end(state, region, runs) and figure.ends_complete(state, region, result)
+pub fn Inputs.to_last_complete(self) -> Inputs {
+  claim result.runs.size <= @runs.size and identical(result, @first_runs(result.runs.size))
+  claim if @are_stored() {
+    result.runs.size == @complete_end() and result.ends_complete()
   }
 
-  last = runs.find_last_where(it => it.has_arrived(state, region)) else return runs[..0]
-  runs[..last + 1]
+  last = @runs.find_last_where(it => it.has_arrived(@state, @region))
+  Inputs { ..self, runs: if last is some(at) { @runs[..at + 1] } else { @runs[..0] } }
 }
 
-// Works out the last `limit` steps of `runs`, whose last is complete. A day with no figure counts
-// as `normal`, so the step that gives it one moves it by just the difference.
-pub fn follow(
-  state: State,
-  region: Region,
-  runs: [Forecast],
-  dates: [Date],
-  normal: Daily,
-  limit: Size,
-) -> Trail {
+// Works out the last `limit` steps of inputs whose last run is complete. A day with no figure
+// counts as the normal, so the step that gives it one moves it by just the difference.
+pub fn follow(inputs: Inputs, limit: Size) -> Trail {
   require limit <= max_steps
   decreases limit
-  spec are_stored = figure.ends_complete(state, region, runs)
-  claim result.moves.map(it => it.day.date) == dates
-  claim if are_stored {
-    every it in result.moves { it.day.is_as_of(state, region, runs) }
+  spec ends_complete = inputs.ends_complete()
+  claim result.moves.map(it => it.day.date) == inputs.dates
+  claim if ends_complete {
+    every it in result.moves { inputs.lead_to(it.day) }
   }
 
-  claim if are_stored and limit > 0 and not runs.is_empty() {
-    every it in result.moves { it.is_of(state, region, runs, normal) }
+  claim if ends_complete and limit > 0 and not inputs.runs.is_empty() {
+    every it in result.moves { it.is_of(inputs) }
   }
 
-  claim if are_stored {
-    are_last_steps(result.steps, state, region, runs, dates, normal, limit)
-  }
-
-  claim if are_stored { add_up(result.steps) }
+  claim if ends_complete { are_last_steps(result.steps, inputs, limit) }
+  claim if ends_complete { add_up(result.steps) }
   claim if result.steps.last() is some(step) {
-    step.totals.after.units == result.moves.sum(it => it.day.amount(normal).units)
+    step.totals.after.units == result.moves.sum(it => it.day.amount(inputs.normal).units)
   }
 
+  runs = inputs.runs
   if runs.is_empty() or limit == 0 {
-    days = figure.as_of(state, region, runs, dates)
+    days = figure.as_of(inputs.state, inputs.region, runs, inputs.dates)
     return Trail { steps: [], moves: days.map(day => Move { day }) }
   }
 
   last = runs[runs.size - 1]
-  earlier = to_last_complete(state, region, runs[..runs.size - 1])
-  trail = follow(state, region, earlier, dates, normal, limit - 1)
-  (step, moves) = take_step(state, region, trail.moves, last, runs.size - 1 - earlier.size, normal)
-  prove if are_stored { are_moves_of(moves, state, region, runs, normal) } by {
-    moves_are_right(state, region, runs, normal, trail.moves, moves)
+  earlier = Inputs { ..inputs, runs: runs[..runs.size - 1] }.to_last_complete()
+  trail = follow(earlier, limit - 1)
+  (step, moves) = take_step(inputs, trail.moves, last, runs.size - 1 - earlier.runs.size)
+  prove if ends_complete { are_moves_of(moves, inputs) } by {
+    moves_are_right(inputs, trail.moves, moves)
   }
 
-  prove if are_stored { step.is_of(state, region, runs, dates, normal) } by {
-    step_is_right(state, region, runs, dates, normal, moves, step)
-  }
+  prove if ends_complete { step.is_of(inputs) } by { step_is_right(inputs, moves, step) }
 
   Trail { steps: trail.steps + [step], moves }
 }
 
-fn take_step(
-  state: State,
-  region: Region,
-  before: [Move],
-  next: Forecast,
-  skipped: Int,
-  normal: Daily,
-) -> (Step, List<Move>) {
+fn take_step(inputs: Inputs, before: [Move], next: Forecast, skipped: Int) -> (Step, List<Move>) {
   claim result.1.size == before.size
-  claim every i in 0..before.size {
-    result.1[i].follows(state, region, before[i].day, next, normal)
-  }
-
+  claim every i in 0..before.size { result.1[i].follows(inputs, before[i].day, next) }
   claim result.0.issued == next.issued and result.0.skipped == skipped
   claim result.0.covered == result.1.count(it => it.day.figure is not none)
-  claim are_sums_of(result.0.totals, result.1, normal)
-  claim result.1.sum(it => it.day.amount(normal).units - it.change.units)
-    == before.sum(it => it.day.amount(normal).units)
+  claim are_sums_of(result.0.totals, result.1, inputs.normal)
+  claim result.1.sum(it => it.day.amount(inputs.normal).units - it.change.units)
+    == before.sum(it => it.day.amount(inputs.normal).units)
 
-  moves = before.map(it => move(state, region, it.day, next, normal))
+  moves = before.map(it => move(inputs, it.day, next))
   step = Step {
     issued: next.issued,
-    totals: totals_of(moves, region.population(), normal),
+    totals: totals_of(moves, inputs.region.population(), inputs.normal),
     covered: moves.count(it => it.day.figure is not none),
     skipped,
   }
@@ -119,10 +108,10 @@ fn take_step(
   (step, moves)
 }
 
-fn move(state: State, region: Region, before: Day, next: Forecast, normal: Daily) -> Move {
-  claim result.follows(state, region, before, next, normal)
+fn move(inputs: Inputs, before: Day, next: Forecast) -> Move {
+  claim result.follows(inputs, before, next)
 
-  day = before.after(state, region, next)
+  day = before.after(inputs.state, inputs.region, next)
   uses_observation = day.figure is some(now) and now.observed_population > 0
   part: Part? = if before.figure is none and day.figure is not none {
     :newly_covered
@@ -134,11 +123,11 @@ fn move(state: State, region: Region, before: Day, next: Forecast, normal: Daily
     none
   }
 
-  Move { day, part, change: day.amount(normal) - before.amount(normal) }
+  Move { day, part, change: day.amount(inputs.normal) - before.amount(inputs.normal) }
 }
 
 // A day with no part counts the same before the step and after it.
-fn totals_of(moves: [Move], population: Int, normal: Daily) -> Totals {
+fn totals_of(moves: [Move], population: Int, normal: Daily?) -> Totals {
   claim are_sums_of(result, moves, normal)
 
   var moved = List<Comparison>(), kept: DegreeDays = 0
