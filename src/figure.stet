@@ -5,6 +5,7 @@ import time { Date }
 import ./degree_days { Daily, Sample }
 import ./ensemble
 import ./forecast { Forecast }
+import ./history
 import ./region { Celsius, City, Region }
 import ./state { State }
 

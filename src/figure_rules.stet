@@ -104,7 +104,7 @@ pub spec fn Day.is_as_of(self, state: State, region: Region, runs: [Forecast]) -
 
 // Whether `runs` is a model's history from its first run to a complete one, or is empty.
 pub spec fn ends_complete(state: State, region: Region, runs: [Forecast]) -> Bool {
-  forecast.is_history(state, runs)
+  history.are_stored_in_order(state, runs)
     and if runs.last() is some(last) { last.is_complete(state, region) }
 }
 
@@ -219,7 +219,7 @@ pub proof fn incomplete_runs_count_for_nothing(
 
 // A day that was past stays past, and one that had a figure still has.
 pub proof fn no_figure_is_lost(state: State, region: Region, runs: [Forecast], date: Date) {
-  require forecast.is_history(state, runs) and not runs.is_empty()
+  require history.are_stored_in_order(state, runs) and not runs.is_empty()
 
   spec was = basis_of(state, region, runs[..runs.size - 1], date)
   spec now = basis_of(state, region, runs, date)

@@ -1,152 +1,14 @@
 // Reads one stored run, as far as it has arrived.
-import error
 import time { Date }
 import ./ensemble { Ensemble }
 import ./region { Region }
-import ./run { Run, RunKey }
+import ./run { Run }
 import ./state { State }
 
 pub data Forecast { model: Text, issued: Moment, run: Run }
 
 pub spec fn Forecast.is_stored(self, state: State) -> Bool {
   state.runs.row((@model, @issued)) == some(@run)
-}
-
-// Finds the run that was issued at that time, or else the model's latest.
-pub fn find(state: State, model: Str, issued: Moment?) -> Forecast {
-  claim if succeeds { result.model == model and result.is_stored(state) }
-  claim if issued is some(at) {
-    if state.runs.row((model, at)) is none { fails } else { succeeds and result.issued == at }
-  }
-
-  at = issued else latest_issue(state, model)
-  run = state.runs.get((model, at)) else fail error.not_found("no such run")
-  Forecast { model, issued: at, run }
-}
-
-fn latest_issue(state: State, model: Str) -> Moment {
-  [(_, issued)] = state.runs.all().under(model).reversed().limit(1).keys()
-    else fail error.not_found("the model has no runs")
-  issued
-}
-
-// Finds the run that a change to this one is from, unless another is named. That's the latest one
-// before it that's complete for the region, or else the one just before it.
-pub fn Forecast.baseline(self, state: State, region: Region) -> Forecast {
-  claim if succeeds { result.model == @model and result.is_stored(state) }
-  claim if succeeds { result.issued < @issued }
-
-  // No complete run is passed over, and none gives way to an incomplete one.
-  claim every other: Forecast {
-    if other.model == @model
-        and other.issued < @issued
-        and other.is_from(state)
-        and other.is_complete(state, region) {
-      succeeds and result.is_complete(state, region) and other.issued <= result.issued
-    }
-  }
-
-  // Any earlier run will do, and only a complete one is taken over a later one.
-  claim every issued: Moment {
-    if state.is_valid() and issued < @issued and state.runs.row((@model, issued)) is not none {
-      succeeds and (issued <= result.issued or result.is_complete(state, region))
-    }
-  }
-
-  just_before = @previous(state) else fail error.not_found("the model has no earlier run")
-  var earlier = just_before
-  while not earlier.has_arrived(state, region) {
-    invariant earlier.model == @model and earlier.issued < @issued and earlier.is_stored(state)
-    invariant every other: Forecast {
-      if other.model == @model
-          and other.issued < @issued
-          and other.is_from(state)
-          and other.is_complete(state, region) {
-        other.issued <= earlier.issued
-      }
-    }
-
-    earlier = earlier.previous(state) else return just_before
-  }
-
-  earlier
-}
-
-// Finds the run that the model issued just before this one.
-fn Forecast.previous(self, state: State) -> Forecast? {
-  claim if result is some(it) {
-    it.model == @model and it.issued < @issued and it.is_stored(state)
-  }
-
-  claim every issued: Moment {
-    if issued < @issued and state.runs.row((@model, issued)) is not none {
-      result is some(it) and issued <= it.issued
-    }
-  }
-
-  earlier_runs = state.runs.all().under(@model).before((@model, @issued))
-  spec rows = earlier_runs.plan.rows
-  prove every key: RunKey {
-    if rows.get(key) is not none { key.0 == @model }
-  }
-
-  prove every key: RunKey {
-    if rows.get(key) is not none { key.1 < @issued }
-  }
-
-  prove every issued: Moment {
-    if issued < @issued and state.runs.row((@model, issued)) is not none {
-      rows.get((@model, issued)) is not none
-    }
-  }
-
-  keys = earlier_runs.reversed().limit(1).keys()
-  prove every key in keys { rows.get(key) is not none }
-  prove every key: RunKey {
-    if rows.get(key) is not none { keys.size == 1 and key <= keys[0] }
-  }
-
-  [(_, issued)] = keys else return none
-  run = state.runs.get((@model, issued)) else panic("a run that was listed is stored")
-  Forecast { model: @model, issued, run }
-}
-
-// Whether these are runs of a store that has kept its rules, oldest first.
-pub spec fn is_history(state: State, runs: [Forecast]) -> Bool {
-  (every run in runs { run.is_from(state) }) and every later in 0..runs.size, earlier in 0..later {
-    runs[earlier].issued < runs[later].issued
-  }
-}
-
-// Lists the model's runs from its first to this one.
-pub fn Forecast.history(self, state: State) -> List<Forecast> {
-  claim every it in result {
-    it.model == @model and it.issued <= @issued and it.is_stored(state)
-  }
-
-  claim every issued: Moment {
-    if issued <= @issued and state.runs.row((@model, issued)) is not none {
-      any it in result { it.issued == issued }
-    }
-  }
-
-  claim if state.is_valid() { is_history(state, result) }
-
-  keys = state.runs.all().under(@model).through((@model, @issued)).keys()
-  prove every key in keys { key.0 == @model }
-  prove every key in keys { key.1 <= @issued }
-  prove every key in keys { state.runs.row(key) is not none }
-  prove every issued: Moment {
-    if issued <= @issued and state.runs.row((@model, issued)) is not none {
-      keys.has((@model, issued))
-    }
-  }
-
-  prove every later in 0..keys.size, earlier in 0..later { keys[earlier].1 < keys[later].1 }
-  keys.map(key => {
-    run = state.runs.get(key) else panic("a run that was listed is stored")
-    Forecast { model: key.0, issued: key.1, run }
-  })
 }
 
 pub spec fn Forecast.stored(self, state: State, day: Date, city: Str) -> Ensemble {

@@ -6,7 +6,7 @@ import server/verbs { Verbs }
 import ./change { Change }
 import ./degree_days { Daily }
 import ./demand { Demand }
-import ./forecast
+import ./history
 import ./period { Period }
 import ./region { Name, Region }
 import ./state { database, State }
@@ -29,7 +29,7 @@ data WantedRun is http.Query { model: Name, run: Moment? }
 
 fn show_demand(_: SignedIn<Text>, request: Request, name: Name, wanted: WantedRun) -> Demand {
   database.read(request, state => {
-    demand.report(state, find_region(state, name), forecast.find(state, wanted.model, wanted.run))
+    demand.report(state, find_region(state, name), history.find(state, wanted.model, wanted.run))
   })
 }
 
@@ -38,11 +38,11 @@ data WantedRuns is http.Query { model: Name, from: Moment?, to: Moment? }
 fn show_change(_: SignedIn<Text>, request: Request, name: Name, wanted: WantedRuns) -> Change {
   database.read(request, state => {
     region = find_region(state, name)
-    later = forecast.find(state, wanted.model, wanted.to)
+    later = history.find(state, wanted.model, wanted.to)
     earlier = if wanted.from is none {
-      later.baseline(state, region)
+      history.baseline(state, region, later)
     } else {
-      forecast.find(state, wanted.model, wanted.from)
+      history.find(state, wanted.model, wanted.from)
     }
 
     if earlier.issued >= later.issued {
@@ -76,8 +76,8 @@ fn show_period(_: SignedIn<Text>, request: Request, name: Str, wanted: WantedPer
   now = Clock.now()
   database.read(request, state => {
     region = find_region(state, name)
-    to = forecast.find(state, wanted.model, wanted.to)
-    runs = to.history(state)
+    to = history.find(state, wanted.model, wanted.to)
+    runs = history.through(state, to)
     inputs = steps.Inputs { state, region, runs, dates, normal: wanted.normal }
     period.report(inputs, wanted.limit, now)
   })

@@ -6,6 +6,7 @@ import ./comparison { Comparison, Part }
 import ./degree_days { Daily, DegreeDays }
 import ./figure { Day }
 import ./forecast { Forecast }
+import ./history
 import ./region { Region }
 import ./state { State }
 import ./totals { Totals }

@@ -5,7 +5,7 @@
 // limit.
 part of steps
 
-pub spec fn Inputs.are_stored(self) -> Bool { forecast.is_history(@state, @runs) }
+pub spec fn Inputs.are_stored(self) -> Bool { history.are_stored_in_order(@state, @runs) }
 
 pub spec fn Inputs.ends_complete(self) -> Bool { figure.ends_complete(@state, @region, @runs) }
 
