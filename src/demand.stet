@@ -63,11 +63,11 @@ pub fn report(state: State, region: Region, forecast: Forecast) -> Demand {
     })
   }
 
-  run = forecast.progress(state, region)
+  progress = forecast.progress(state, region)
   Demand {
-    run,
+    run: progress,
     population: region.population(),
-    total: if run.complete { total } else { none },
+    total: if progress.complete { total } else { none },
     days,
   }
 }

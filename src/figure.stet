@@ -18,15 +18,15 @@ pub data Day { date: Date, is_past: Bool, figure: Figure? }
 pub fn Day.amount(self, normal: Daily?) -> Daily { @figure?.degree_days else normal else 0 }
 
 // Whether the day is before the UTC date of the run's issue.
-fn is_past_at(date: Date, run: Forecast) -> Bool {
-  claim result == is_before_issue(date, run)
+fn is_past_at(date: Date, forecast: Forecast) -> Bool {
+  claim result == is_before_issue(date, forecast)
 
-  date.start_of_day() + 24h <= run.issued
+  date.start_of_day() + 24h <= forecast.issued
 }
 
 // The day has no figure if some city has neither an observation that counts nor a forecast.
-fn work_out(state: State, region: Region, date: Date, is_past: Bool, source: Forecast?) -> Day {
-  spec basis = Basis { date, is_past, forecast: source }
+fn work_out(state: State, region: Region, date: Date, is_past: Bool, forecast: Forecast?) -> Day {
+  spec basis = Basis { date, is_past, forecast }
   claim result.rests_on(state, region, basis)
 
   var samples = List<Sample>(), observed_population = 0
@@ -36,7 +36,7 @@ fn work_out(state: State, region: Region, date: Date, is_past: Bool, source: For
         and samples[done].temperatures == basis.temperatures(state, region.cities[done])
     }
 
-    invariant source is not none
+    invariant forecast is not none
       or every done in region.cities[..at] { basis.observation(state, done) is not none }
     invariant observed_population == region.cities[..at].sum(it => basis.observed_in(state, it))
 
@@ -45,8 +45,8 @@ fn work_out(state: State, region: Region, date: Date, is_past: Bool, source: For
       observed_population += city.population
       [celsius]
     } else {
-      run = source else return Day { date, is_past, figure: none }
-      run.ensemble(state, date, city.name).temperatures()
+      in_use = forecast else return Day { date, is_past, figure: none }
+      in_use.ensemble(state, date, city.name).temperatures()
     }
 
     samples.push(Sample { population: city.population, temperatures })
@@ -60,62 +60,68 @@ fn work_out(state: State, region: Region, date: Date, is_past: Bool, source: For
     )
   figure = Figure {
     degree_days: degree_days.of_region(region.base, samples),
-    forecast: if observed_population < region.population() { source } else { none },
+    forecast: if observed_population < region.population() { forecast } else { none },
     observed_population,
   }
 
   Day { date, is_past, figure }
 }
 
-// Works out the days as of the last of `runs`, which is complete. With no runs, none has a figure.
-pub fn as_of(state: State, region: Region, runs: [Forecast], dates: [Date]) -> List<Day> {
+// Works out the days as of the last of `forecasts`, which is complete. With no runs, none has a
+// figure.
+pub fn as_of(state: State, region: Region, forecasts: [Forecast], dates: [Date]) -> List<Day> {
   claim result.map(day => day.date) == dates
-  claim if ends_complete(state, region, runs) {
-    every day in result { day.is_as_of(state, region, runs) }
+  claim if ends_complete(state, region, forecasts) {
+    every day in result { day.is_as_of(state, region, forecasts) }
   }
 
-  var days = dates.map(date => from_observations(state, region, runs, date))
+  var days = dates.map(date => from_observations(state, region, forecasts, date))
 
   // No run is too old to look at, since one that's stored may begin any time after its issue.
-  for at, run in reverse runs {
-    invariant if ends_complete(state, region, runs) {
-      every day in days { day.is_right_so_far(state, region, runs, at) }
+  for at, forecast in reverse forecasts {
+    invariant if ends_complete(state, region, forecasts) {
+      every day in days { day.is_right_so_far(state, region, forecasts, at) }
     }
 
     spec before = days
-    fill_from(edit days, state, region, run)
-    proof all_one_run_further_back(state, region, runs, at, before, days)
+    fill_from(edit days, state, region, forecast)
+    proof all_one_run_further_back(state, region, forecasts, at, before, days)
   }
 
   days
 }
 
-fn from_observations(state: State, region: Region, runs: [Forecast], date: Date) -> Day {
+fn from_observations(state: State, region: Region, forecasts: [Forecast], date: Date) -> Day {
   claim result.date == date
-  claim if ends_complete(state, region, runs) {
-    result.is_right_so_far(state, region, runs, runs.size)
+  claim if ends_complete(state, region, forecasts) {
+    result.is_right_so_far(state, region, forecasts, forecasts.size)
   }
 
-  is_past = runs.last() is some(last) and is_past_at(date, last)
+  is_past = forecasts.last() is some(last) and is_past_at(date, last)
   work_out(state, region, date, is_past, none)
 }
 
 // If the run is complete, it gives a figure to each day that it covers and that has none yet. Its
 // temperatures aren't read unless there's such a day.
-fn fill_from(edit days: List<Day>, state: State, region: Region, source: Forecast) {
+fn fill_from(edit days: List<Day>, state: State, region: Region, forecast: Forecast) {
   claim days.size == (old days).size
   claim every i in 0..days.size { days[i].date == (old days)[i].date }
-  claim if source.is_from(state) {
-    every i in 0..days.size { days[i].is_filled(state, region, (old days)[i], source) }
+  claim if forecast.is_from(state) {
+    every i in 0..days.size { days[i].is_filled(state, region, (old days)[i], forecast) }
   }
 
-  if not days.any(day => day.needs(source)) or not source.has_arrived(state, region) { return }
+  if not days.any(day => day.needs(forecast)) or not forecast.check_complete(state, region) {
+    return
+  }
+
   for edit day in days {
-    if day.needs(source) { day = work_out(state, region, day.date, day.is_past, source) }
+    if day.needs(forecast) {
+      day = work_out(state, region, day.date, day.is_past, forecast)
+    }
   }
 }
 
-fn Day.needs(self, source: Forecast) -> Bool { @figure is none and source.run.covers(@date) }
+fn Day.needs(self, forecast: Forecast) -> Bool { @figure is none and forecast.run.covers(@date) }
 
 // Brings the day forward to the next complete run.
 pub fn Day.after(self, state: State, region: Region, next: Forecast) -> Day {

@@ -5,6 +5,8 @@ import ./region { Region }
 import ./run { Run }
 import ./state { State }
 
+// What a stored run's temperatures are read through. `run` is just its declaration. Keep that name
+// for a Run, and call one of these `forecast`, or name it for its role, such as `earlier`.
 pub data Forecast { model: Text, issued: Moment, run: Run }
 
 pub spec fn Forecast.is_stored(self, state: State) -> Bool {
@@ -123,9 +125,9 @@ pub fn Forecast.progress(self, state: State, region: Region) -> Progress {
   }
 }
 
-// Says the same as `progress`, but stops at the first gap. It looks at the last day first, since
-// that's usually the last to arrive.
-pub fn Forecast.has_arrived(self, state: State, region: Region) -> Bool {
+// Works out `is_complete`. Unlike `progress`, it stops at the first gap, and it looks at the last
+// day first, since that's usually the last to arrive.
+pub fn Forecast.check_complete(self, state: State, region: Region) -> Bool {
   claim if @is_from(state) { result == @is_complete(state, region) }
 
   days = @run.days()

@@ -50,7 +50,7 @@ pub fn baseline(state: State, region: Region, later: Forecast) -> Forecast {
 
   just_before = previous(state, later) else fail error.not_found("the model has no earlier run")
   var earlier = just_before
-  while not earlier.has_arrived(state, region) {
+  while not earlier.check_complete(state, region) {
     invariant earlier.model == later.model
       and earlier.issued < later.issued
       and earlier.is_stored(state)
@@ -115,10 +115,11 @@ fn previous(state: State, later: Forecast) -> Forecast? {
 }
 
 // Whether these are runs of a store that has kept its rules, oldest first.
-pub spec fn are_stored_in_order(state: State, runs: [Forecast]) -> Bool {
-  (every run in runs { run.is_from(state) }) and every later in 0..runs.size, earlier in 0..later {
-    runs[earlier].issued < runs[later].issued
-  }
+pub spec fn are_stored_in_order(state: State, forecasts: [Forecast]) -> Bool {
+  (every it in forecasts { it.is_from(state) })
+    and every later in 0..forecasts.size, earlier in 0..later {
+      forecasts[earlier].issued < forecasts[later].issued
+    }
 }
 
 // Lists the model's runs from its first to `last`.

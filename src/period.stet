@@ -39,8 +39,8 @@ PeriodDay is Json { writes_null = true }
 pub fn report(inputs: Inputs, limit: steps.Limit, now: Moment) -> Period {
   // Apart from `arriving`, the reply depends only on the runs up to the last complete one.
   spec are_stored = inputs.are_stored()
-  spec counted = inputs.first_runs(inputs.complete_end())
-  claim if are_stored { fails == counted.runs.is_empty() }
+  spec counted = inputs.first_forecasts(inputs.complete_end())
+  claim if are_stored { fails == counted.forecasts.is_empty() }
   claim if succeeds {
     result.population == inputs.region.cities.sum(city => city.population)
   }
@@ -79,7 +79,7 @@ pub fn report(inputs: Inputs, limit: steps.Limit, now: Moment) -> Period {
   }
 
   claim if succeeds and are_stored {
-    inputs.runs.last() is some(last) and match result.arriving {
+    inputs.forecasts.last() is some(last) and match result.arriving {
       none => last.is_complete(inputs.state, inputs.region)
       some(it) => not last.is_complete(inputs.state, inputs.region)
         and it.run == last.progress(inputs.state, inputs.region)
@@ -88,7 +88,7 @@ pub fn report(inputs: Inputs, limit: steps.Limit, now: Moment) -> Period {
   }
 
   followed = inputs.to_last_complete()
-  if followed.runs.is_empty() { fail error.not_found("no run up to that one is complete") }
+  if followed.forecasts.is_empty() { fail error.not_found("no run up to that one is complete") }
 
   trail = steps.follow(followed, limit)
   days = trail.moves.map(move => listed(move, inputs.normal))
@@ -99,8 +99,8 @@ pub fn report(inputs: Inputs, limit: steps.Limit, now: Moment) -> Period {
 
   proof settled_is_right(days, counted)
   proof sources_are_shown(days, counted)
-  to = inputs.runs[inputs.runs.size - 1]
-  arriving: Arriving? = if followed.runs.size == inputs.runs.size {
+  to = inputs.forecasts[inputs.forecasts.size - 1]
+  arriving: Arriving? = if followed.forecasts.size == inputs.forecasts.size {
     none
   } else {
     so_far(inputs, to, trail.moves)

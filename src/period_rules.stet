@@ -41,12 +41,12 @@ spec fn PeriodDay.shows_its_source(self, inputs: Inputs) -> Bool {
 
 proof fn sources_are_shown(days: [PeriodDay], inputs: Inputs) {
   claim every day in days {
-    if inputs.ends_complete() and not inputs.runs.is_empty() and day.is_of(inputs) {
+    if inputs.ends_complete() and not inputs.forecasts.is_empty() and day.is_of(inputs) {
       day.shows_its_source(inputs)
     }
   } by {
-    if inputs.are_stored() and not inputs.runs.is_empty() {
-      figure.no_figure_is_lost(inputs.state, inputs.region, inputs.runs, day.day)
+    if inputs.are_stored() and not inputs.forecasts.is_empty() {
+      figure.no_figure_is_lost(inputs.state, inputs.region, inputs.forecasts, day.day)
     }
   }
 }

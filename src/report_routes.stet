@@ -77,8 +77,8 @@ fn show_period(_: SignedIn<Text>, request: Request, name: Str, wanted: WantedPer
   database.read(request, state => {
     region = find_region(state, name)
     to = history.find(state, wanted.model, wanted.to)
-    runs = history.through(state, to)
-    inputs = steps.Inputs { state, region, runs, dates, normal: wanted.normal }
+    forecasts = history.through(state, to)
+    inputs = steps.Inputs { state, region, forecasts, dates, normal: wanted.normal }
     period.report(inputs, wanted.limit, now)
   })
 }

@@ -15,12 +15,12 @@ pub const max_steps = 30
 
 pub type Limit = Int where 1 <= it <= max_steps
 
-// All that a period's steps are worked out from. `runs` are the model's, from its first to the one
-// that the period is followed up to, so an earlier step's inputs differ only in having fewer.
+// All that a period's steps are worked out from. `forecasts` are the model's, from its first to the
+// one that the period is followed up to, so an earlier step's inputs differ only in having fewer.
 pub data Inputs {
   state: read State,
   region: read Region,
-  runs: [Forecast],
+  forecasts: [Forecast],
   dates: [Date],
   normal: Daily?,
 }
@@ -40,13 +40,17 @@ pub data Trail { steps: List<Step>, moves: List<Move> }
 
 // Leaves off any incomplete runs at the end.
 pub fn Inputs.to_last_complete(self) -> Inputs {
-  claim result.runs.size <= @runs.size and identical(result, @first_runs(result.runs.size))
+  claim result.forecasts.size <= @forecasts.size
+    and identical(result, @first_forecasts(result.forecasts.size))
   claim if @are_stored() {
-    result.runs.size == @complete_end() and result.ends_complete()
+    result.forecasts.size == @complete_end() and result.ends_complete()
   }
 
-  last = @runs.find_last_where(it => it.has_arrived(@state, @region))
-  Inputs { ..self, runs: if last is some(at) { @runs[..at + 1] } else { @runs[..0] } }
+  last = @forecasts.find_last_where(it => it.check_complete(@state, @region))
+  Inputs {
+    ..self,
+    forecasts: if last is some(at) { @forecasts[..at + 1] } else { @forecasts[..0] },
+  }
 }
 
 // Works out the last `limit` steps of inputs whose last run is complete. A day with no figure
@@ -60,7 +64,7 @@ pub fn follow(inputs: Inputs, limit: Size) -> Trail {
     every it in result.moves { inputs.lead_to(it.day) }
   }
 
-  claim if ends_complete and limit > 0 and not inputs.runs.is_empty() {
+  claim if ends_complete and limit > 0 and not inputs.forecasts.is_empty() {
     every it in result.moves { it.is_of(inputs) }
   }
 
@@ -70,16 +74,16 @@ pub fn follow(inputs: Inputs, limit: Size) -> Trail {
     step.totals.after.units == result.moves.sum(it => it.day.amount(inputs.normal).units)
   }
 
-  runs = inputs.runs
-  if runs.is_empty() or limit == 0 {
-    days = figure.as_of(inputs.state, inputs.region, runs, inputs.dates)
+  forecasts = inputs.forecasts
+  if forecasts.is_empty() or limit == 0 {
+    days = figure.as_of(inputs.state, inputs.region, forecasts, inputs.dates)
     return Trail { steps: [], moves: days.map(day => Move { day }) }
   }
 
-  last = runs[runs.size - 1]
-  earlier = Inputs { ..inputs, runs: runs[..runs.size - 1] }.to_last_complete()
+  last = forecasts[forecasts.size - 1]
+  earlier = Inputs { ..inputs, forecasts: forecasts[..forecasts.size - 1] }.to_last_complete()
   trail = follow(earlier, limit - 1)
-  (step, moves) = take_step(inputs, trail.moves, last, runs.size - 1 - earlier.runs.size)
+  (step, moves) = take_step(inputs, trail.moves, last, forecasts.size - 1 - earlier.forecasts.size)
   prove if ends_complete { are_moves_of(moves, inputs) } by {
     moves_are_right(inputs, trail.moves, moves)
   }

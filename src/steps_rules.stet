@@ -5,35 +5,35 @@
 // limit.
 part of steps
 
-pub spec fn Inputs.are_stored(self) -> Bool { history.are_stored_in_order(@state, @runs) }
+pub spec fn Inputs.are_stored(self) -> Bool { history.are_stored_in_order(@state, @forecasts) }
 
-pub spec fn Inputs.ends_complete(self) -> Bool { figure.ends_complete(@state, @region, @runs) }
+pub spec fn Inputs.ends_complete(self) -> Bool { figure.ends_complete(@state, @region, @forecasts) }
 
-pub spec fn Inputs.first_runs(self, count: Int) -> Inputs {
-  require 0 <= count <= @runs.size
+pub spec fn Inputs.first_forecasts(self, count: Int) -> Inputs {
+  require 0 <= count <= @forecasts.size
 
-  Inputs { ..self, runs: @runs[..count] }
+  Inputs { ..self, forecasts: @forecasts[..count] }
 }
 
-spec fn Inputs.before_last(self) -> Inputs { @first_runs(max(@runs.size - 1, 0)) }
+spec fn Inputs.before_last(self) -> Inputs { @first_forecasts(max(@forecasts.size - 1, 0)) }
 
 // The number of runs that are left once the incomplete ones at the end are left off.
 pub spec fn Inputs.complete_end(self) -> Int {
-  decreases @runs.size
-  claim 0 <= result <= @runs.size
-  claim result == 0 or @runs[result - 1].is_complete(@state, @region)
-  claim every at in result..@runs.size { not @runs[at].is_complete(@state, @region) }
+  decreases @forecasts.size
+  claim 0 <= result <= @forecasts.size
+  claim result == 0 or @forecasts[result - 1].is_complete(@state, @region)
+  claim every at in result..@forecasts.size { not @forecasts[at].is_complete(@state, @region) }
 
-  last = @runs.last() else return 0
-  if last.is_complete(@state, @region) { return @runs.size }
+  last = @forecasts.last() else return 0
+  if last.is_complete(@state, @region) { return @forecasts.size }
   @before_last().complete_end()
 }
 
 // The inputs of the step before this one.
-spec fn Inputs.previous(self) -> Inputs { @first_runs(@before_last().complete_end()) }
+spec fn Inputs.previous(self) -> Inputs { @first_forecasts(@before_last().complete_end()) }
 
 pub spec fn Inputs.basis_on(self, date: Date) -> figure.Basis {
-  figure.basis_of(@state, @region, @runs, date)
+  figure.basis_of(@state, @region, @forecasts, date)
 }
 
 pub spec fn Inputs.has_figure_on(self, date: Date) -> Bool {
@@ -41,7 +41,7 @@ pub spec fn Inputs.has_figure_on(self, date: Date) -> Bool {
 }
 
 // Whether the day is just as these inputs make it.
-pub spec fn Inputs.lead_to(self, day: Day) -> Bool { day.is_as_of(@state, @region, @runs) }
+pub spec fn Inputs.lead_to(self, day: Day) -> Bool { day.is_as_of(@state, @region, @forecasts) }
 
 spec fn Inputs.amount_on(self, date: Date) -> Int {
   if @has_figure_on(date) { return @basis_on(date).amount(@state, @region) }
@@ -53,7 +53,7 @@ pub spec fn Inputs.change_on(self, date: Date) -> Int {
 }
 
 pub spec fn Inputs.part_on(self, date: Date) -> Part? {
-  last = @runs.last() else return none
+  last = @forecasts.last() else return none
   if @has_figure_on(date) and not @before_last().has_figure_on(date) { return :newly_covered }
   if last.run.first_day <= date <= last.run.last_day { return :revised }
   (was, now) = (@before_last().basis_on(date), @basis_on(date))
@@ -75,7 +75,7 @@ pub spec fn Move.is_of(self, inputs: Inputs) -> Bool {
 }
 
 spec fn Step.is_of(self, inputs: Inputs) -> Bool {
-  last = inputs.runs.last() else return false
+  last = inputs.forecasts.last() else return false
   @issued == last.issued
     and @totals.before.units == inputs.dates.sum(date => inputs.before_last().amount_on(date))
     and @totals.after.units == inputs.dates.sum(date => inputs.amount_on(date))
@@ -84,12 +84,12 @@ spec fn Step.is_of(self, inputs: Inputs) -> Bool {
     and @totals.parts.newly_covered.units == inputs.change_in(:newly_covered)
     and @totals.parts.observed.units == inputs.change_in(:observed)
     and @covered == inputs.dates.count(date => inputs.has_figure_on(date))
-    and @skipped == inputs.runs.size - 1 - inputs.before_last().complete_end()
+    and @skipped == inputs.forecasts.size - 1 - inputs.before_last().complete_end()
 }
 
 // Whether these are the steps of the last `limit` complete runs, or of all if there are fewer.
 pub spec fn are_last_steps(found: [Step], inputs: Inputs, limit: Int) -> Bool {
-  last = found.last() else return limit == 0 or inputs.runs.is_empty()
+  last = found.last() else return limit == 0 or inputs.forecasts.is_empty()
   limit > 0
     and last.is_of(inputs)
     and are_last_steps(found[..found.size - 1], inputs.previous(), limit - 1)
@@ -142,9 +142,9 @@ spec fn Move.follows(self, inputs: Inputs, before: Day, next: Forecast) -> Bool 
 }
 
 proof fn move_is_right(inputs: Inputs, before: Day, found: Move) {
-  require inputs.ends_complete() and not inputs.runs.is_empty()
+  require inputs.ends_complete() and not inputs.forecasts.is_empty()
   require inputs.previous().lead_to(before)
-  require found.follows(inputs, before, inputs.runs[inputs.runs.size - 1])
+  require found.follows(inputs, before, inputs.forecasts[inputs.forecasts.size - 1])
 
   claim found.is_of(inputs)
   claim found.part is not none or found.change == 0
@@ -153,15 +153,15 @@ proof fn move_is_right(inputs: Inputs, before: Day, found: Move) {
   figure.incomplete_runs_count_for_nothing(
     inputs.state,
     inputs.region,
-    earlier.runs,
+    earlier.forecasts,
     earlier.complete_end(),
     before.date,
   )
-  figure.no_figure_is_lost(inputs.state, inputs.region, inputs.runs, before.date)
+  figure.no_figure_is_lost(inputs.state, inputs.region, inputs.forecasts, before.date)
   spec was = earlier.basis_on(before.date)
   spec now = inputs.basis_on(before.date)
   prove before.rests_on(inputs.state, inputs.region, was)
-  prove now == was.after(inputs.runs[inputs.runs.size - 1])
+  prove now == was.after(inputs.forecasts[inputs.forecasts.size - 1])
   prove found.day.rests_on(inputs.state, inputs.region, now)
   figure.unobserved_day_stays(inputs.state, inputs.region, was, now)
 }
@@ -171,11 +171,11 @@ spec fn are_moves_of(moves: [Move], inputs: Inputs) -> Bool {
 }
 
 proof fn moves_are_right(inputs: Inputs, before: [Move], moves: [Move]) {
-  require inputs.ends_complete() and not inputs.runs.is_empty()
+  require inputs.ends_complete() and not inputs.forecasts.is_empty()
   require every it in before { inputs.previous().lead_to(it.day) }
   require moves.size == before.size
   require every i in 0..moves.size {
-    moves[i].follows(inputs, before[i].day, inputs.runs[inputs.runs.size - 1])
+    moves[i].follows(inputs, before[i].day, inputs.forecasts[inputs.forecasts.size - 1])
   }
 
   claim are_moves_of(moves, inputs)
@@ -188,12 +188,12 @@ proof fn moves_are_right(inputs: Inputs, before: [Move], moves: [Move]) {
 }
 
 proof fn step_is_right(inputs: Inputs, moves: [Move], step: Step) {
-  require inputs.runs.last() is some(last) and step.issued == last.issued
+  require inputs.forecasts.last() is some(last) and step.issued == last.issued
   require moves.map(it => it.day.date) == inputs.dates
   require are_moves_of(moves, inputs)
   require are_sums_of(step.totals, moves, inputs.normal)
   require step.covered == moves.count(it => it.day.figure is not none)
-  require step.skipped == inputs.runs.size - 1 - inputs.before_last().complete_end()
+  require step.skipped == inputs.forecasts.size - 1 - inputs.before_last().complete_end()
 
   claim step.is_of(inputs)
 
@@ -213,19 +213,21 @@ proof fn step_is_right(inputs: Inputs, moves: [Move], step: Step) {
 pub spec data Asked { steps: List<Step>, end: Size, limit: Int }
 
 pub spec fn Asked.is_of(self, inputs: Inputs) -> Bool {
-  @end <= inputs.runs.size and are_last_steps(@steps, inputs.first_runs(@end), @limit)
+  @end <= inputs.forecasts.size and are_last_steps(@steps, inputs.first_forecasts(@end), @limit)
 }
 
 proof fn each_step_is_of_a_run(inputs: Inputs, asked: Asked, at: Size) {
   require asked.is_of(inputs) and at < asked.steps.size
   decreases asked.steps.size
 
-  claim any count in 1..=inputs.runs.size { asked.steps[at].is_of(inputs.first_runs(count)) }
+  claim any count in 1..=inputs.forecasts.size {
+    asked.steps[at].is_of(inputs.first_forecasts(count))
+  }
 
   if at < asked.steps.size - 1 {
     spec earlier = Asked {
       steps: asked.steps[..asked.steps.size - 1],
-      end: inputs.first_runs(asked.end).before_last().complete_end(),
+      end: inputs.first_forecasts(asked.end).before_last().complete_end(),
       limit: asked.limit - 1,
     }
 
