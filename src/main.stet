@@ -10,18 +10,20 @@ import server/auth
 import server/config
 import server/http
 import server/saved_state
-import ./feed_routes
+import ./observation_routes
 import ./parameters
 import ./region_routes
 import ./report_routes
 import ./run_routes
 import ./state { database }
+import ./temperature_routes
 import ./writer { writer_role }
 
 fn add_routes(edit router: http.Router<Text>) {
   region_routes.add_routes(edit router)
   run_routes.add_routes(edit router)
-  feed_routes.add_routes(edit router)
+  temperature_routes.add_routes(edit router)
+  observation_routes.add_routes(edit router)
   report_routes.add_routes(edit router)
   router.health("/healthz", () => true)
 }
