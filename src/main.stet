@@ -40,7 +40,8 @@ fn sign_in(
   auth.by_token(request.bearer(), readers)
 }
 
-// A failure's own message is logged, so one that quotes a feed has a sentence for the reply alone.
+// A failure's own message is logged, so one that quotes a feed has a sentence for the reply alone,
+// whose values are filled in here. `old_observation` in observation_routes.stet makes one of those.
 fn error_reply(request: http.Request, failure: error.Error) -> http.Response {
   (sentence, values) = failure.sentence() else return http.coded_errors(request, failure)
   var message = sentence

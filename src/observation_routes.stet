@@ -46,7 +46,7 @@ fn save_observations(
 
   claim succeeds == (are_past and not is_unasked)
   claim (fails error.Error { code: "old_observation", .. }) == (are_past and is_unasked)
-  claim if succeeds { has_observed(state, old state, observations) }
+  claim if succeeds { is_updated_with(state, old state, observations) }
 
   // An old day's stored observation changes only when the feed asks for that.
   claim if succeeds and not correct_old {
@@ -60,7 +60,7 @@ fn save_observations(
   before = copy state
   var receipt = Receipt {}
   for at, observation in observations {
-    invariant has_observed(state, old state, observations[..at])
+    invariant is_updated_with(state, old state, observations[..at])
 
     // Today in UTC may be over already, in the far east.
     if observation.day > today {
@@ -86,7 +86,7 @@ fn first_old_altered(
   today: Date,
   observations: [Observation],
 ) -> Observation? {
-  claim if has_observed(after, before, observations) {
+  claim if is_updated_with(after, before, observations) {
     (result is not none)
       == any it in observations { alters_old(before, today, observations, (it.day, it.city)) }
   }
@@ -98,6 +98,8 @@ fn first_old_altered(
   })
 }
 
+// The first message is for the log. The sentence quotes the feed, so it goes only in the reply,
+// where `error_reply` in main.stet fills in its city and day.
 fn old_observation(observation: Observation) -> error.Error {
   error.with_sentence(
     error.conflict("an old day's observation would change", code: "old_observation"),

@@ -11,7 +11,7 @@ spec fn last_observed(observations: [Observation], key: (Date, Text)) -> Celsius
 }
 
 // Whether each observation is the last one that the piece gives, or else is as it was before.
-spec fn has_observed(state: State, before: State, observations: [Observation]) -> Bool {
+spec fn is_updated_with(state: State, before: State, observations: [Observation]) -> Bool {
   every key: (Date, Text) {
     state.observations.row(key)
       == (last_observed(observations, key) else before.observations.row(key))

@@ -37,13 +37,14 @@ fn post_temperatures(
   repeat.write(
     request,
     writer,
-    state => has_each(state, key, piece.temperatures),
+    state => may_skip_repeat(state, key, piece.temperatures),
     (state, _) => http.json_of(200, save_temperatures(edit state, key, piece.temperatures)),
   )
 }
 
-fn has_each(state: State, key: RunKey, readings: [Reading]) -> Bool {
-  claim result == has_values(state, key, readings)
+// A piece that comes again under its key has to be stored again if a deletion has undone any of it.
+fn may_skip_repeat(state: State, key: RunKey, readings: [Reading]) -> Bool {
+  claim result == has_some_value_for_each(state, key, readings)
 
   // A deleted run's temperatures stay for a while.
   state.runs.has(key) and readings.all(it => {
@@ -54,8 +55,8 @@ fn has_each(state: State, key: RunKey, readings: [Reading]) -> Bool {
 
 // A failure may leave some of the readings in `state`, for the store to roll back.
 fn save_temperatures(edit state: State, key: RunKey, readings: [Reading]) -> Receipt {
-  claim if succeeds { has_taken(state, old state, key, readings) }
-  claim if succeeds { has_values(state, key, readings) }
+  claim if succeeds { is_updated_with(state, old state, key, readings) }
+  claim if succeeds { has_some_value_for_each(state, key, readings) }
   claim every cell: Cell {
     (cell.0, cell.1) == key or state.ensembles.row(cell) == (old state).ensembles.row(cell)
   }

@@ -16,7 +16,7 @@ spec fn last_reading(key: RunKey, readings: [Reading], cell: Cell, member: Int) 
 }
 
 // Whether each temperature is the last one that the readings give, or else is as it was before.
-spec fn has_taken(state: State, before: State, key: RunKey, readings: [Reading]) -> Bool {
+spec fn is_updated_with(state: State, before: State, key: RunKey, readings: [Reading]) -> Bool {
   every cell: Cell, member: Int {
     state.temperature(cell, member)
       == (last_reading(key, readings, cell, member) else before.temperature(cell, member))
@@ -24,7 +24,7 @@ spec fn has_taken(state: State, before: State, key: RunKey, readings: [Reading])
 }
 
 // Whether the run is stored, and has a value for each reading, though it may be a corrected one.
-spec fn has_values(state: State, key: RunKey, readings: [Reading]) -> Bool {
+spec fn has_some_value_for_each(state: State, key: RunKey, readings: [Reading]) -> Bool {
   state.runs.row(key) is not none and every it in readings {
     state.temperature((key.0, key.1, it.day, it.city), it.member) is not none
   }
