@@ -1,16 +1,23 @@
 // Refuses a query parameter that its route doesn't take. The library would ignore it, and the route
 // would then answer another question than the one that was asked.
 import error
+import format
 import url
 import server/http
+import ./report_routes { WantedPeriod, WantedRun, WantedRuns }
+import ./run_routes { Paging }
 
-// These are the fields of each route's http.Query. A route that isn't listed takes none.
-table taken_by(pattern: Str) -> List<Text> {
-  "/models/:model/runs"   => ["cursor", "limit"]
-  "/regions/:name/demand" => ["model", "run"]
-  "/regions/:name/change" => ["model", "from", "to"]
-  "/regions/:name/period" => ["model", "first_day", "last_day", "to", "limit", "normal"]
-  else                    => []
+// A route takes the fields of its http.Query. One that isn't listed here takes no parameter.
+const taken_by_route: Map<Text, List<Text>> = Map.of_pairs([
+  ("/models/:model/runs", fields_of<Paging>()),
+  ("/regions/:name/demand", fields_of<WantedRun>()),
+  ("/regions/:name/change", fields_of<WantedRuns>()),
+  ("/regions/:name/period", fields_of<WantedPeriod>()),
+])
+
+fn fields_of<T: http.Query>() -> List<Text> {
+  names = format.names_of<T, http.InQuery>() catch _ { panic("a query's fields have names") }
+  names.map(name => copy name)
 }
 
 // The library's usual order of refusals, with that one after the caller's. A health check never
@@ -22,7 +29,7 @@ pub Checked is http.Order<Text> {
     arrived.require_path()
     route = arrived.require_route()
     arrived.require_caller()
-    refuse_unknown(arrived.request().target(), taken_by(arrived.pattern(route)))
+    refuse_unknown(arrived.request().target(), taken_by_route.get(arrived.pattern(route)) else [])
     arrived.run(steps, route)
   }
 }

@@ -25,7 +25,8 @@ fn find_region(state: State, name: Str) -> Region {
   state.regions.get(name) else fail error.not_found("no such region")
 }
 
-data WantedRun is http.Query { model: Name, run: Moment? }
+// parameters.stet lets each route take just its query's fields, so list a new route's query there.
+pub data WantedRun is http.Query { model: Name, run: Moment? }
 
 fn show_demand(_: SignedIn<Text>, request: Request, name: Name, wanted: WantedRun) -> Demand {
   database.read(request, state => {
@@ -33,7 +34,7 @@ fn show_demand(_: SignedIn<Text>, request: Request, name: Name, wanted: WantedRu
   })
 }
 
-data WantedRuns is http.Query { model: Name, from: Moment?, to: Moment? }
+pub data WantedRuns is http.Query { model: Name, from: Moment?, to: Moment? }
 
 fn show_change(_: SignedIn<Text>, request: Request, name: Name, wanted: WantedRuns) -> Change {
   database.read(request, state => {
@@ -55,7 +56,7 @@ fn show_change(_: SignedIn<Text>, request: Request, name: Name, wanted: WantedRu
 
 const max_days_in_period = 366
 
-data WantedPeriod is http.Query {
+pub data WantedPeriod is http.Query {
   model: Name,
   first_day: Date,
   last_day: Date,

@@ -101,7 +101,9 @@ fn save_run(edit state: State, now: Moment, key: RunKey, run: Run) -> Bool {
 }
 
 type PageSize = Int where 1 <= it <= 200
-data Paging is http.Query { cursor: Text = "", limit: PageSize = 50 }
+
+// parameters.stet lets each route take just its query's fields, so list a new route's query there.
+pub data Paging is http.Query { cursor: Text = "", limit: PageSize = 50 }
 
 data ListedRun { issued: Moment, first_day: Date, last_day: Date, members: Int }
 data RunList { runs: List<ListedRun>, next: Text? }
