@@ -7,15 +7,15 @@ import itertools
 import time
 import urllib.error
 
-from built_server import call, day, run_path, start, wait_until_up
+from built_server import call, city, day, declare, post, run_path, running_server
 
 MEMORY = "64M"
 CITY_DAYS_IN_RUN = 50_000
 
 
-def has_room_for(method, path, body):
+def has_room_for(request):
     try:
-        call(method, path, body)
+        request()
     except urllib.error.HTTPError as refusal:
         if refusal.code != 507:
             raise
@@ -23,30 +23,35 @@ def has_room_for(method, path, body):
     return True
 
 
-def declare(run):
-    shape = {"first_day": day(run), "last_day": day(run), "members": 200}
-    return has_room_for("PUT", run_path(run), shape)
+def try_to_declare(run):
+    return has_room_for(lambda: declare(run, days=1, members=200))
 
 
-def post(run, cities):
-    piece = [{"city": f"{n:064}", "day": day(run), "member": 0, "celsius": 5} for n in cities]
-    return has_room_for("POST", run_path(run) + "/temperatures", {"temperatures": piece})
+def try_to_post(run, cities):
+    piece = [{"city": city(n), "day": day(run), "member": 0, "celsius": 5} for n in cities]
+    return has_room_for(lambda: post(run, piece))
 
 
-def fill():
+def post_until_refused():
     """Posts runs until even the smallest piece is refused, and returns the last one's number."""
     size = 200
     for run in itertools.count():
-        if not declare(run):
+        if not try_to_declare(run):
             return run
         posted = 0
         while posted < CITY_DAYS_IN_RUN:
-            if post(run, range(posted, posted + size)):
+            if try_to_post(run, range(posted, posted + size)):
                 posted += size
             elif size > 1:
                 size //= 2
             else:
                 return run
+
+
+def fill():
+    last_run = post_until_refused()
+    assert last_run >= 1, "the server had no room for a whole run"
+    return last_run
 
 
 def once_there_is_room(deadline, request):
@@ -65,24 +70,17 @@ def delete_and_replace(old_run, new_run):
     call("DELETE", run_path(old_run))
     assert all(run["first_day"] != day(old_run) for run in call("GET", "/models/gefs/runs")["runs"])
     deadline = time.monotonic() + 60
-    once_there_is_room(deadline, lambda: declare(new_run))
+    once_there_is_room(deadline, lambda: try_to_declare(new_run))
     for begin in range(0, CITY_DAYS_IN_RUN // 2, 200):
-        once_there_is_room(deadline, lambda: post(new_run, range(begin, begin + 200)))
+        once_there_is_room(deadline, lambda: try_to_post(new_run, range(begin, begin + 200)))
 
 
-for restarts in (False, True):
-    settings = {"STET_MEMORY": MEMORY, "DATA": "restarted" if restarts else "data"}
-    server = start(**settings)
-    try:
-        wait_until_up(server)
-        last_run = fill()
-        assert last_run >= 1, "the server had no room for a whole run"
-        if restarts:
-            server.kill()
-            server.wait()
-            server = start(**settings)
-            wait_until_up(server)
-        delete_and_replace(0, last_run + 1)
-    finally:
-        server.kill()
-        server.wait()
+with running_server(STET_MEMORY=MEMORY, DATA="data"):
+    delete_and_replace(0, fill() + 1)
+
+# A server that was full when it was killed can do the same.
+with running_server(STET_MEMORY=MEMORY, DATA="restarted"):
+    last_run = fill()
+
+with running_server(STET_MEMORY=MEMORY, DATA="restarted"):
+    delete_and_replace(0, last_run + 1)
