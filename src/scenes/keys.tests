@@ -10,7 +10,6 @@ import ./api {
   post, reading, readings_in_both, runs_listed,
 }
 import ./model_checks { expect_demand_as_in }
-import ./random_feed { add_run, remove_run }
 import ./setups { post_a_large_run, post_whole_run, restart, with_north }
 
 with scenarios
